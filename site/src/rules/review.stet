@@ -1,0 +1,81 @@
+// Compares a sheet with the visible clues. None of this looks at the answer, so it gives nothing
+// away.
+import ./clues { Clues, Count, solves }
+import ./patch { Feather, Patch }
+import ./puzzle { Puzzle }
+import ./sheet { Sheet }
+import ./tilt { Tilt, flashes, may_touch }
+
+// A count is met once its whole row is set and agrees with it, and broken if it no longer can be.
+pub type Standing = open | met | broken
+
+// Every feather that's set on the sheet has the same tilt here.
+pub spec fn is_part_of(sheet: Sheet, tilts: [Tilt]) -> Bool {
+  every feather, tilt in tilts {
+    sheet.tilt_of(feather) is none or sheet.tilt_of(feather) == tilt
+  }
+}
+
+pub fn lit_along(count: Count, clues: Clues, sheet: Sheet) -> Size {
+  clues.feathers_in(count).count(feather => {
+    sheet.tilt_of(feather) is some(tilt) and flashes(tilt, count.pose)
+  })
+}
+
+pub fn standing_of(count: Count, clues: Clues, sheet: Sheet) -> Standing {
+  // A player who has made no mistake is never told of one.
+  claim every tilts: List<Tilt> {
+    if clues.counts.has(count) and solves(tilts, clues) and is_part_of(sheet, tilts) {
+      result != :broken
+    }
+  }
+
+  lit = lit_along(count, clues, sheet)
+  unset = clues.feathers_in(count).count(feather => sheet.tilt_of(feather) is none)
+  if not (lit <= count.flashing <= lit + unset) { return :broken }
+  if unset == 0 { :met } else { :open }
+}
+
+// The pairs of touching feathers that are set more than two steps apart.
+pub fn clashes(patch: Patch, sheet: Sheet) -> List<(Feather, Feather)> {
+  claim every pair in result { is_clash(patch, sheet, pair.0, pair.1) }
+  claim every a in 0..patch.size() {
+    every b in a..patch.size() {
+      if is_clash(patch, sheet, a, b) { result.has((a, b)) }
+    }
+  }
+
+  var found = List<(Feather, Feather)>()
+  for a in 0..patch.size() {
+    invariant every done in 0..a {
+      every b in done..patch.size() {
+        if is_clash(patch, sheet, done, b) { found.has((done, b)) }
+      }
+    }
+
+    for b in a..patch.size() {
+      invariant every done in a..b {
+        if is_clash(patch, sheet, a, done) { found.has((a, done)) }
+      }
+
+      if is_clash(patch, sheet, a, b) { found.push((a, b)) }
+    }
+  }
+
+  found
+}
+
+fn is_clash(patch: Patch, sheet: Sheet, a: Feather, b: Feather) -> Bool {
+  (some(first), some(second)) = (sheet.tilt_of(a), sheet.tilt_of(b)) else return false
+  patch.are_touching(a, b) and not may_touch(first, second)
+}
+
+pub fn is_finished(puzzle: Puzzle, sheet: Sheet) -> Bool {
+  claim result
+    == (sheet.marks.size == puzzle.answer.size
+      and every feather, mark in sheet.marks { mark.tilt == puzzle.answer[feather] })
+
+  var tilts = List<Tilt>()
+  for mark in sheet.marks { tilts.push(mark.tilt else return false) }
+  puzzle.clues.are_solved_by(tilts)
+}

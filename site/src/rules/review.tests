@@ -1,0 +1,37 @@
+import ./samples { rosette_clues, rosette_tilts }
+import ./sheet { Mark }
+
+// A 0 is a feather that isn't set.
+fn sheet_of(tilts: [Int]) -> Sheet {
+  Sheet { marks: tilts.map(tilt => Mark { tilt: Tilt.of(tilt) }) }
+}
+
+test "a count is open, met or broken by what's set in its row" {
+  two_of_three = Count { row: 1, pose: 3, flashing: 2 }
+  (middle_row, standing) = each(
+    ([0, 0, 0], Standing.open),
+    ([2, 3, 0], Standing.open),
+    ([1, 0, 0], Standing.open),
+    ([2, 3, 5], Standing.met),
+    ([2, 3, 4], Standing.broken),
+    ([1, 0, 5], Standing.broken),
+  )
+
+  sheet = sheet_of([0, 0, middle_row[0], middle_row[1], middle_row[2], 0, 0])
+  expect standing_of(two_of_three, rosette_clues(), sheet) == standing
+}
+
+test "only feathers that touch can clash" {
+  expect clashes(rosette_clues().patch, sheet_of([1, 4, 3, 0, 1, 0, 5])) == [(0, 1), (1, 4), (4, 6)]
+}
+
+test "a full sheet is either finished or shows a fault" (feather: u8, tilt: Tilt) {
+  puzzle = Puzzle.of(rosette_clues(), rosette_tilts) else panic("the rosette is forced")
+  var sheet = Sheet.filled_with(rosette_tilts)
+  sheet.marks[feather % 7].tilt = tilt
+  has_fault = not clashes(puzzle.clues.patch, sheet).is_empty()
+    or puzzle.clues.counts.any(count => standing_of(count, puzzle.clues, sheet) == :broken)
+
+  expect is_finished(puzzle, sheet) == (tilt == rosette_tilts[feather % 7])
+  expect is_finished(puzzle, sheet) != has_fault
+}

@@ -1,0 +1,39 @@
+// What the player has written on a throat so far. It may well be wrong.
+import ./patch { Feather }
+import ./tilt { Tilt }
+import ./tilt_set { TiltSet, any_tilt, no_tilt }
+
+// `notes` has the tilts that the player thinks are still possible, and is empty if they haven't
+// said. They're kept under a tilt, so that they come back if it's erased.
+pub data Mark { tilt: Tilt? = none, notes: TiltSet = no_tilt }
+
+pub data Sheet { marks: List<Mark> }
+
+pub fn Sheet.blank(size: Size) -> Sheet { Sheet { marks: List.filled(size, Mark {}) } }
+
+pub fn Sheet.filled_with(tilts: [Tilt]) -> Sheet {
+  Sheet { marks: tilts.map(tilt => Mark { tilt }) }
+}
+
+pub fn Sheet.tilt_of(self, feather: Feather) -> Tilt? { @marks.get(feather)?.tilt }
+
+pub fn Sheet.set_count(self) -> Size { @marks.count(mark => mark.tilt is not none) }
+
+pub fn Sheet.is_blank(self) -> Bool { @marks.all(mark => mark == Mark {}) }
+
+// Choosing the tilt that a feather already has takes it off again.
+pub fn Mark.toggle_tilt(edit self, tilt: Tilt) {
+  @tilt = if @tilt == tilt { none } else { tilt }
+}
+
+// Notes don't show under a tilt, so on a feather that has one, this takes it off and adds the note.
+pub fn Mark.toggle_note(edit self, tilt: Tilt) {
+  is_wanted = @tilt is not none or not @notes.has(tilt)
+  @notes = any_tilt.filter(other => if other == tilt { is_wanted } else { @notes.has(other) })
+  @tilt = none
+}
+
+// The first erasing takes the tilt, and the second takes the notes.
+pub fn Mark.erase(edit self) {
+  if @tilt is not none { @tilt = none } else { @notes = no_tilt }
+}

@@ -1,0 +1,37 @@
+import ../rules/species { Species, tiers_of }
+import ./camera { Camera }
+
+test "pointing at a thing finds that thing" {
+  layout = Layout.of(Patch(tiers_of(each(Species.all))))
+  for feather, center in layout.feathers { expect layout.target_at(center) == :feather(feather) }
+  for row, center in layout.badges { expect layout.target_at(center) == :badge(row) }
+  for pose in all_poses { expect layout.target_at(flower_at(pose)) == :flower(pose) }
+  expect layout.target_at(Point { x: -300.0, y: 320.0 }) is none
+}
+
+test "feathers look as if they touch just when the rules say that they do" {
+  patch = Patch(tiers_of(each(Species.all)))
+  layout = Layout.of(patch)
+  for a, here in layout.feathers {
+    for b, there in layout.feathers {
+      expect patch.are_touching(a, b) == (a != b and (here - there).length() < layout.pitch * 1.25)
+    }
+  }
+}
+
+test "no badge covers another, or leaves a phone's canvas" {
+  layout = Layout.of(Patch(tiers_of(each(Species.all))))
+  camera = Camera.fitting(Point { x: 360.0, y: 480.0 }, 0.0)
+  margin = layout.badge_radius() * camera.scale
+  for badge in layout.badges {
+    expect layout.badges.count(other => (other - badge).length() < layout.badge_radius() * 2.0) == 1
+    place = camera.to_page(badge)
+    expect margin < place.x < 360.0 - margin and margin < place.y < 480.0 - margin
+    expect (camera.to_scene(place) - badge).length() < 0.001
+  }
+}
+
+test "looking at a flower gives its pose" {
+  expect all_poses.map(pose => pose_facing(flower_at(pose).x)) == all_poses
+  expect pose_facing(-9000.0) == 1 and pose_facing(9000.0) == 5
+}

@@ -1,0 +1,53 @@
+// The parts of the picture that glide toward what the scene says, and don't jump to it. A feather's
+// goal is always fully lit or fully dark, by the whole-step rule.
+import ../rules/sheet { Mark }
+import ../rules/tilt { Pose, flashes }
+import ./point { mix }
+import ./scene { Scene }
+
+// `glow` runs from 0, which is black, to 1. `lean` is in steps from upright.
+pub data Vane { glow: F64, lean: F64 }
+
+// `turn` is in steps from facing forward. `show` is 0 in play, and 1 for a bird that's on show.
+// `time` is in seconds, and runs only while the bird is hovering.
+pub data Motion { turn: F64, show: F64, vanes: List<Vane>, time: F64 = 0.0 }
+
+pub fn Motion.at_rest(scene: Scene) -> Motion {
+  Motion {
+    turn: F64(scene.pose - 3),
+    show: if scene.is_on_show { 1.0 } else { 0.0 },
+    vanes: scene.sheet.marks.map(mark => vane_at_rest(mark, scene.pose)),
+  }
+}
+
+fn vane_at_rest(mark: Mark, pose: Pose) -> Vane {
+  tilt = mark.tilt else return Vane { glow: 0.0, lean: 0.0 }
+  Vane { glow: if flashes(tilt, pose) { 1.0 } else { 0.0 }, lean: F64(tilt - 3) }
+}
+
+pub fn Motion.advance(edit self, scene: Scene, seconds: F64) {
+  goal = Motion.at_rest(scene)
+  if @vanes.size != goal.vanes.size { @vanes = goal.vanes }
+  @turn = approach(@turn, goal.turn, seconds * 13.0)
+  @show = approach(@show, goal.show, seconds * 5.0)
+  if @show > 0.0 { @time += seconds }
+  for feather, rest in goal.vanes {
+    edit vane = @vanes[feather]
+
+    // Each feather has its own pace, so a turn ripples over the throat.
+    pace = mix(10.0, 22.0, scatter(feather))
+    vane.glow = approach(vane.glow, rest.glow, seconds * pace)
+    vane.lean = approach(vane.lean, rest.lean, seconds * 18.0)
+  }
+}
+
+// The last sliver is skipped, so that the picture comes to rest and needn't be drawn again.
+fn approach(value: F64, goal: F64, haste: F64) -> F64 {
+  next = mix(goal, value, (-haste).exp())
+  if (next - goal).abs() < 0.002 { goal } else { next }
+}
+
+// A number from 0 to 1 that looks random, but is the same in every frame.
+pub fn scatter(seed: Int) -> F64 {
+  ((F64(seed) * 12.9898 + 4.1).sin() * 43758.5453).floor_mod(1.0)
+}

@@ -6,7 +6,7 @@ import ./scene/layout { Layout }
 import ./scene/scene { Scene }
 import ./stage { Stage }
 
-var bird = Bird { species: :fiery, number: 1 }
+var bird = Bird { species: :annas, number: 1 }
 var pose: Pose = facing_forward
 
 live puzzle = set_puzzle(@bird)

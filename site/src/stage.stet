@@ -1,5 +1,6 @@
 // The canvas, which keeps its picture up to date and says where it's pointed at.
 import browser
+import ./paint/body { Coat }
 import ./paint/picture { draw_picture }
 import ./scene/camera { Camera }
 import ./scene/layout { pose_facing }
@@ -16,6 +17,7 @@ pub view Stage(scene: Scene, on.turn: Pose) {
 
   fn animate(canvas: HTMLCanvasElement) {
     var motion = Motion.at_rest(@current)
+    var coat = Coat.of(@current.species)
     var drawn: Frame? = none
     var last_time = await Window.next_frame()
     loop {
@@ -27,7 +29,8 @@ pub view Stage(scene: Scene, on.turn: Pose) {
         pixel_ratio: min(window.device_pixel_ratio, 2.0),
       }
 
-      if drawn != frame { draw_frame(canvas, frame) }
+      if coat.species != @current.species { coat = Coat.of(@current.species) }
+      if drawn != frame { draw_frame(canvas, coat, frame) }
       drawn = frame
 
       now = await Window.next_frame()
@@ -54,7 +57,7 @@ pub view Stage(scene: Scene, on.turn: Pose) {
   ></canvas>
 }
 
-fn draw_frame(canvas: HTMLCanvasElement, frame: Frame) {
+fn draw_frame(canvas: HTMLCanvasElement, coat: Coat, frame: Frame) {
   width = (frame.size.x * frame.pixel_ratio).round().to_int_clamped(1)
   height = (frame.size.y * frame.pixel_ratio).round().to_int_clamped(1)
   if canvas.width != width { canvas.width = width }
@@ -62,5 +65,5 @@ fn draw_frame(canvas: HTMLCanvasElement, frame: Frame) {
 
   pen = canvas.get_context("2d") else return
   pen.set_transform(frame.pixel_ratio, 0, 0, frame.pixel_ratio, 0, 0)
-  draw_picture(pen, frame.size, frame.scene, frame.motion)
+  draw_picture(pen, frame.size, coat, frame.scene, frame.motion)
 }

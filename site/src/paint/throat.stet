@@ -8,10 +8,11 @@ import ../scene/scene { Scene }
 import ./pen { Pen, fill_glow, hsl, linear, placed, radial, stroke_path }
 
 pub const outline =
-  "M0 -66 C34 -64 54 -30 52 2 C50 32 26 50 0 60 C-26 50 -50 32 -52 2 C-54 -30 -34 -64 0 -66Z"
+  "M0 -70 C30 -68 55 -34 54 4 C53 36 24 52 0 59 C-24 52 -53 36 -54 4 C-55 -34 -30 -68 0 -70Z"
 
-const barbs = "M0 -50 Q30 -36 48 -14 M0 -38 Q30 -22 50 2 M0 -26 Q28 -8 47 16 M0 -14 Q24 6 41 28 M0 -2 Q20 18 33 37"
-  + " M0 10 Q15 28 25 44 M0 22 Q10 36 16 50"
+// These are the barbs of the right half, which fan out from the root.
+const barbs = "M2 -52 Q40 -34 52 -4 M2 -48 Q36 -24 52 12 M2 -42 Q32 -14 47 26 M2 -34 Q27 -2 39 37"
+  + " M2 -24 Q21 10 30 44 M1 -12 Q14 20 20 50 M1 2 Q7 28 10 54"
 
 const radians_per_step = 0.24
 
@@ -26,7 +27,7 @@ pub fn draw_throat(pen: Pen, scene: Scene, motion: Motion) {
       if mark.tilt is some(tilt) {
         hue = plumage_of(scene.species).hue_of(tilt)
         draw_set_vane(pen, shape, hue, motion.vanes[feather].glow)
-        stroke_path(pen, texture, "rgb(0 0 0 / 0.16)", 1.6)
+        stroke_path(pen, texture, "rgb(0 0 0 / 0.24)", 1.8)
       } else {
         draw_unset_vane(pen, shape)
         stroke_path(pen, texture, "rgb(255 255 255 / 0.06)", 1.6)
@@ -44,7 +45,7 @@ pub fn on_feather(pen: Pen, scene: Scene, motion: Motion, feather: Feather, draw
 
 fn draw_unset_vane(pen: Pen, shape: Path2D) {
   pen.fill_style =
-    linear(pen, Point { y: -66.0 }, Point { y: 60.0 }, ["#1f2a2d", "#46585b", "#607476"])
+    linear(pen, Point { y: -66.0 }, Point { y: 60.0 }, ["#0d1214", "#3b4b4f", "#62777a"])
   pen.fill(shape)
   stroke_path(pen, shape, "#101719", 2.5)
 }
@@ -56,17 +57,21 @@ fn draw_set_vane(pen: Pen, shape: Path2D, hue: F64, glow: F64) {
   stroke_path(pen, shape, hsl(hue, 30.0, 24.0), 2.0)
 
   pen.global_alpha = glow
-  pen.fill_style = radial(pen, Point { y: 40.0 }, 108.0, [
-    hsl(hue + 14.0, 100.0, 76.0),
-    hsl(hue + 4.0, 100.0, 60.0),
-    hsl(hue, 100.0, 48.0),
-    hsl(hue - 10.0, 95.0, 27.0),
-    hsl(hue - 16.0, 80.0, 8.0),
-  ])
+  pen.fill_style = radial(pen, Point { y: -70.0 }, 132.0, flash_colors(hue))
   pen.fill(shape)
-  stroke_path(pen, shape, hsl(hue - 10.0, 90.0, 20.0), 2.0)
+  stroke_path(pen, shape, hsl(hue - 10.0, 90.0, 12.0), 2.0)
   pen.global_alpha = 1.0
-  stroke_path(pen, Path2D("M0 28 V58"), hsl(hue, 70.0, 38.0), 3.0)
+  stroke_path(pen, Path2D("M0 30 V57"), hsl(hue, 70.0, 34.0), 3.0)
+}
+
+// From the root to the tip. The hue drifts along the way, as it does on a film of oil.
+fn flash_colors(hue: F64) -> List<Text> {
+  // Greens look far brighter than reds and blues of the same lightness.
+  dimming = max(0.0, 11.0 - (hue - 130.0).abs() / 8.0)
+  stops = [
+    (-20.0, 3.0), (-20.0, 8.0), (-14.0, 20.0), (-6.0, 40.0), (0.0, 55.0), (9.0, 71.0), (2.0, 46.0),
+  ]
+  stops.map(((drift, lightness)) => hsl(hue + drift, 96.0, lightness * (1.0 - dimming / 60.0)))
 }
 
 // Only a feather that's flashing throws any light.
@@ -82,7 +87,13 @@ fn draw_light(pen: Pen, scene: Scene, motion: Motion) {
 
     // On show, a wave of brightness crosses the throat, and each feather glints in its own time.
     wave = (motion.time * 2.6 - center.x / 70.0 - center.y / 110.0).sin() * motion.show
-    fill_glow(pen, center, scene.layout.pitch * 0.95, hue, glow * (0.2 + 0.18 * wave))
+    fill_glow(
+      pen,
+      center,
+      scene.layout.pitch * 0.95,
+      hue,
+      glow * (0.12 + 0.1 * motion.show + 0.2 * wave),
+    )
     glint = (motion.time * 1.9 + scatter(feather) * 40.0).sin().max_ignoring_nan(0.0).powi(14)
     on_feather(pen, scene, motion, feather, () => draw_glint(pen, hue, glint * glow * motion.show))
   }

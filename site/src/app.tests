@@ -1,7 +1,41 @@
-import test_tabs { css, open_tab }
+import test_tabs
+import ./player {
+  chosen_tilts, drawn_feathers, first_answer, open_game, set_feather, solve_first_bird, status,
+}
 
-test "the head follows the pointer" with test_tabs {
-  tab = open_tab("/")
-  tab.point_at(css("canvas"), 20.0, 300.0)
-  expect tab.name_of(css("canvas")) == "A hummingbird in pose 1"
+with test_tabs
+
+test "setting every feather rightly finishes the throat" {
+  tab = open_game()
+  expect status(tab) == "0 of 7 feathers set"
+  for feather, tilt in first_answer[..6] { set_feather(tab, feather, tilt) }
+  expect status(tab) == "6 of 7 feathers set"
+  expect not tab.is_visible("Every feather is in its place")
+  set_feather(tab, 6, 2)
+  expect tab.is_visible("Every feather is in its place")
+}
+
+test "a full throat with a mistake says which poses to look at" {
+  tab = open_game()
+  for feather, tilt in [4, 2, 5, 3, 1, 4, 3] { set_feather(tab, feather, tilt) }
+  expect status(tab) == "Counts in poses 1 and 4 can’t be met."
+  tab.click("Erase")
+  expect status(tab) == "6 of 7 feathers set"
+}
+
+test "touching feathers that are three steps apart are pointed out" {
+  tab = open_game()
+  set_feather(tab, 0, 5)
+  set_feather(tab, 1, 2)
+  expect status(tab) == "Touching feathers are over two steps apart."
+}
+
+test "notes don't set a feather" {
+  tab = open_game()
+  tab.click("Notes")
+  tab.click("Tilt 2")
+  tab.click("Tilt 5")
+  expect chosen_tilts(tab) == ["2", "5"] and status(tab) == "0 of 7 feathers set"
+  tab.click("Erase")
+  expect chosen_tilts(tab) == []
 }

@@ -1,5 +1,7 @@
-// The canvas, which keeps its picture up to date and says where it's pointed at.
+// The canvas, which keeps its picture up to date and answers the pointer.
 import browser
+import extra/gestures
+import ./game
 import ./paint/body { Coat }
 import ./paint/picture { draw_picture }
 import ./scene/camera { Camera }
@@ -7,54 +9,78 @@ import ./scene/layout { pose_facing }
 import ./scene/motion { Motion }
 import ./scene/point { Point }
 import ./scene/scene { Scene }
-import ./rules/tilt { Pose }
 
 // All that one drawing of the picture depends on.
 data Frame { scene: Scene, motion: Motion, size: Point, pixel_ratio: F64 }
 
-pub view Stage(scene: Scene, on.turn: Pose) {
-  live current = scene
+var pointers = gestures.Pointers.new()
+var is_over_target = false
 
-  fn animate(canvas: HTMLCanvasElement) {
-    var motion = Motion.at_rest(@current)
-    var coat = Coat.of(@current.species)
-    var drawn: Frame? = none
-    var last_time = await Window.next_frame()
-    loop {
-      size = Point { x: F64(canvas.client_width), y: F64(canvas.client_height) }
-      frame = Frame {
-        scene: @current,
-        motion,
-        size,
-        pixel_ratio: min(window.device_pixel_ratio, 2.0),
-      }
-
-      if coat.species != @current.species { coat = Coat.of(@current.species) }
-      if drawn != frame { draw_frame(canvas, coat, frame) }
-      drawn = frame
-
-      now = await Window.next_frame()
-      if Window.matches_media("(prefers-reduced-motion: reduce)") {
-        motion = Motion.at_rest(@current)
-      } else {
-        motion.advance(@current, (now - last_time) / 1000.0)
-      }
-
-      last_time = now
-    }
-  }
-
-  fn point_of(event: PointerEvent) -> Point {
-    camera = Camera.fitting(Point { x: event.width, y: event.height }, 1.0)
-    camera.to_scene(Point { x: event.x, y: event.y })
-  }
-
+pub view Stage() {
   <canvas
     role="img"
-    aria-label="A hummingbird in pose {scene.pose}"
+    aria-label="A hummingbird in pose {game.pose}"
+    class.pointing={@is_over_target and not game.scene.is_on_show}
     on.mount={await animate(element)}
-    on.pointermove={on.turn(pose_facing(point_of(event).x))}
+    on.pointerdown={@pointers.press(event)}
+    on.pointermove={move_pointer(event)}
+    on.pointerup={if @pointers.lift(event) { tap(point_of(event)) }}
+    on.pointercancel={@pointers.cancel(event)}
   ></canvas>
+}
+
+fn point_of(event: PointerEvent) -> Point {
+  retreat = if game.scene.is_on_show { 1.0 } else { 0.0 }
+  camera = Camera.fitting(Point { x: event.width, y: event.height }, retreat)
+  camera.to_scene(Point { x: event.x, y: event.y })
+}
+
+// A bird on show always follows the pointer. In play it follows only a drag, so that the counts
+// hold still while the player reaches for a feather.
+fn move_pointer(event: PointerEvent) {
+  point = point_of(event)
+  is_dragging = @pointers.move(event) is not none
+  if is_dragging or game.scene.is_on_show { game.turn_to(pose_facing(point.x)) }
+  @is_over_target = game.scene.layout.target_at(point) is not none
+}
+
+fn tap(point: Point) {
+  if game.scene.is_on_show { return game.turn_to(pose_facing(point.x)) }
+  target = game.scene.layout.target_at(point) else return
+  match target {
+    :flower(pose) => game.turn_to(pose)
+    :feather(feather) => game.select(feather)
+    :badge(row) => game.select(game.puzzle.clues.patch.rows[row].feathers[0])
+  }
+}
+
+fn animate(canvas: HTMLCanvasElement) {
+  var motion = Motion.at_rest(game.scene)
+  var coat = Coat.of(game.scene.species)
+  var drawn: Frame? = none
+  var last_time = await Window.next_frame()
+  loop {
+    if coat.species != game.scene.species { coat = Coat.of(game.scene.species) }
+    size = Point { x: F64(canvas.client_width), y: F64(canvas.client_height) }
+    frame = Frame {
+      scene: game.scene,
+      motion,
+      size,
+      pixel_ratio: min(window.device_pixel_ratio, 2.0),
+    }
+
+    if drawn != frame { draw_frame(canvas, coat, frame) }
+    drawn = frame
+
+    now = await Window.next_frame()
+    if Window.matches_media("(prefers-reduced-motion: reduce)") {
+      motion = Motion.at_rest(game.scene)
+    } else {
+      motion.advance(game.scene, (now - last_time) / 1000.0)
+    }
+
+    last_time = now
+  }
 }
 
 fn draw_frame(canvas: HTMLCanvasElement, coat: Coat, frame: Frame) {

@@ -7,6 +7,7 @@ import ../scene/scene { Scene }
 import ./body { Coat, draw_bib, draw_sprite }
 import ./garden { draw_dusk, draw_vine }
 import ./head { chin_at, draw_face, draw_head }
+import ./overlay { draw_overlay }
 import ./pen { Pen, placed }
 import ./throat { draw_throat }
 import ./wings { draw_tail, draw_wings }
@@ -30,4 +31,5 @@ fn draw_bird(pen: Pen, coat: Coat, scene: Scene, motion: Motion) {
   draw_bib(pen, coat, scene.layout, chin_at(motion.turn))
   draw_throat(pen, scene, motion)
   draw_face(pen, motion.turn)
+  if motion.show < 1.0 { draw_overlay(pen, scene, motion) }
 }

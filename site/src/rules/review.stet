@@ -4,7 +4,7 @@ import ./clues { Clues, Count, solves }
 import ./patch { Feather, Patch }
 import ./puzzle { Puzzle }
 import ./sheet { Sheet }
-import ./tilt { Tilt, flashes, may_touch }
+import ./tilt { Pose, Tilt, all_poses, flashes, may_touch }
 
 // A count is met once its whole row is set and agrees with it, and broken if it no longer can be.
 pub type Standing = open | met | broken
@@ -78,4 +78,10 @@ pub fn is_finished(puzzle: Puzzle, sheet: Sheet) -> Bool {
   var tilts = List<Tilt>()
   for mark in sheet.marks { tilts.push(mark.tilt else return false) }
   puzzle.clues.are_solved_by(tilts)
+}
+
+pub fn broken_poses(clues: Clues, sheet: Sheet) -> List<Pose> {
+  all_poses.filter(pose => {
+    clues.counts.any(count => count.pose == pose and standing_of(count, clues, sheet) == :broken)
+  })
 }

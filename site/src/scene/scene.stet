@@ -1,8 +1,49 @@
 // All that the picture has to show, as a plain value.
+import ../rules/clues { Clues }
+import ../rules/patch { Feather, Row }
+import ../rules/review { Standing, clashes, standing_of }
 import ../rules/sheet { Sheet }
 import ../rules/species { Species }
 import ../rules/tilt { Pose }
 import ./layout { Layout }
 
 // A bird that's on show is seen whole, with none of the puzzle's marks on it.
-pub data Scene { species: Species, layout: Layout, sheet: Sheet, pose: Pose, is_on_show: Bool }
+pub data Scene {
+  species: Species,
+  layout: Layout,
+  sheet: Sheet,
+  pose: Pose,
+  is_on_show: Bool,
+  overlay: Overlay = Overlay {},
+}
+
+// The puzzle's marks. There's a badge for each row, in the patch's order.
+pub data Overlay {
+  badges: List<Badge> = [],
+  selected: Feather = 0,
+  traced_rows: List<Size> = [],
+  clashes: List<(Feather, Feather)> = [],
+  broken_poses: List<Pose> = [],
+}
+
+// `flashing` is none if the count is hidden.
+pub data Badge { row: Row, flashing: Size?, standing: Standing }
+
+pub fn Overlay.of(clues: Clues, sheet: Sheet, pose: Pose, selected: Feather) -> Overlay {
+  Overlay {
+    badges: List.filled_by(clues.patch.rows.size, row => Badge.of(clues, sheet, row, pose)),
+    selected,
+    traced_rows: clues.patch.rows_through(selected),
+    clashes: clashes(clues.patch, sheet),
+    broken_poses: review.broken_poses(clues, sheet),
+  }
+}
+
+pub fn Badge.of(clues: Clues, sheet: Sheet, row: Size, pose: Pose) -> Badge {
+  count = clues.count_at(row, pose)
+  Badge {
+    row: clues.patch.rows[row],
+    flashing: count?.flashing,
+    standing: count.map(visible => standing_of(visible, clues, sheet)) else :open,
+  }
+}

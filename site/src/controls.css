@@ -1,0 +1,52 @@
+.progress { display: grid; gap: 0.4rem }
+.progress progress { width: 100%; height: 0.3rem }
+.progress p { font-size: 0.875rem }
+.progress p:not(.danger) { color: var(--muted-foreground) }
+
+.tilts { display: grid; grid-template-columns: repeat(5, 1fr); gap: 0.4rem }
+
+.tilts button {
+  display: grid;
+  place-items: center;
+  height: 4.25rem;
+  border: 2px solid transparent;
+  border-radius: var(--radius);
+  background: var(--muted);
+  touch-action: manipulation;
+}
+
+.tilts button:hover { background: var(--accent) }
+.tilts.noting button { border: 2px dashed var(--muted-foreground) }
+.tilts button[aria-pressed="true"] { border: 2px solid white }
+.tilts button > * { grid-area: 1 / 1 }
+
+.tilts b {
+  z-index: 1;
+  width: 1.4rem;
+  border-radius: 50%;
+  background: rgb(0 0 0 / 0.5);
+  color: white;
+  line-height: 1.4rem;
+  text-align: center;
+}
+
+.vane {
+  width: 2.4rem;
+  height: 3.1rem;
+  border: 1px solid hsl(var(--hue) 50% 40%);
+  border-radius: 50% 50% 50% 50% / 38% 38% 62% 62%;
+  background: #08080c;
+}
+
+.flashing .vane {
+  background: linear-gradient(hsl(var(--hue) 90% 10%), hsl(var(--hue) 96% 48%) 55%, hsl(var(--hue) 96% 70%) 85%);
+  box-shadow: 0 0 0.8rem hsl(var(--hue) 100% 55% / 0.5);
+}
+
+.tools { display: grid; grid-auto-flow: column; grid-auto-columns: 1fr; gap: 0.4rem }
+.tools button { flex-direction: column; gap: 0.15rem; height: auto; padding: 0.45rem 0; font-size: 0.8rem }
+
+@media (max-width: 52rem) and (orientation: portrait) {
+  .tilts button { height: 3.75rem }
+  .pad h2 { font-size: 0.95rem }
+}

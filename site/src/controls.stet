@@ -1,0 +1,64 @@
+// The buttons that set the selected feather, and the line that says how the throat is going.
+import icons { Icon }
+import ./game
+import ./rules/tilt { Tilt, all_tilts, flashes }
+import ./scene/plumage { plumage_of }
+import ./words
+
+pub view Progress() {
+  live overlay = game.scene.overlay
+  live warning = words.warning(@overlay.broken_poses, @overlay.clashes.size)
+
+  <div class="progress">
+    <progress
+      aria-label="Feathers set"
+      max={game.sheet.marks.size}
+      value={game.sheet.set_count()}
+    ></progress>
+    <p role="status" class.danger={@warning is not none}>
+      {@warning else "{game.sheet.set_count()} of {game.sheet.marks.size} feathers set"}
+    </p>
+  </div>
+}
+
+pub view TiltPad() {
+  <section class="pad">
+    <h2>
+      if game.is_noting { "Note the tilts that it might have" } else { "Tilt the outlined feather" }
+    </h2>
+    <div class="tilts" class.noting={game.is_noting}>
+      for tilt in all_tilts { <TiltButton tilt={tilt}/> }
+    </div>
+    <div class="tools">
+      <button class="ghost" aria-pressed={game.is_noting} on.click={game.toggle_noting()}>
+        <Icon name={icons.pencil}/>
+        "Notes"
+      </button>
+      <button class="ghost" on.click={game.erase()}><Icon name={icons.eraser}/>"Erase"</button>
+    </div>
+  </section>
+}
+
+// The feather on a button flashes by the same rule as those on the bird.
+view TiltButton(tilt: Tilt) {
+  live mark = game.sheet.marks[game.selected]
+  live is_chosen = if game.is_noting {
+    @mark.tilt is none and @mark.notes.has(tilt)
+  } else {
+    @mark.tilt == tilt
+  }
+
+  live hue = plumage_of(game.bird.species).hue_of(tilt)
+
+  <button
+    class="plain"
+    class.flashing={flashes(tilt, game.pose)}
+    style.--hue={@hue}
+    aria-label="Tilt {tilt}"
+    aria-pressed={@is_chosen}
+    on.click={game.choose(tilt)}
+  >
+    <span class="vane" style.rotate="{(3 - tilt) * 14}deg"></span>
+    <b>"{tilt}"</b>
+  </button>
+}

@@ -1,0 +1,81 @@
+// The steps that the page's tests share.
+import test_tabs { BrowserTab, TestColor, css, open_blank_tab, role, wait }
+import ./rules/patch { Feather, Patch }
+import ./rules/species { Species, tiers_of }
+import ./rules/tilt { Pose }
+import ./scene/camera { Camera }
+import ./scene/layout { Layout, flower_at }
+import ./scene/point { Point }
+
+// This is the first bird's answer.     Its counts in poses 1 to 5, with a dot if one is hidden:
+//     4 2                              across   . . 2 1 1    1 2 1 2 1    1 1 2 . .
+//    5 3 1                             rising   0 0 1 . .    1 2 3 2 1    . . 1 0 0
+//     4 2                              falling  2 2 1 0 0    . 0 1 2 2    1 2 3 2 1
+pub const first_answer = [4, 2, 5, 3, 1, 4, 2]
+
+pub fn open_game(address: Str = "/") -> BrowserTab {
+  tab = open_blank_tab()
+  tab.visit(address)
+  tab.set_frame_rate(4)
+  tab
+}
+
+pub fn layout_of(species: Species) -> Layout { Layout.of(Patch(tiers_of(species))) }
+
+// Where a point of the scene is on the canvas. `retreat` is 1 for a bird that's on show.
+pub fn on_canvas(tab: BrowserTab, point: Point, retreat: F64 = 0.0) -> Point {
+  box = tab.bounding_box(css("canvas"))
+  Camera.fitting(Point { x: box.width, y: box.height }, retreat).to_page(point)
+}
+
+pub fn point_to(tab: BrowserTab, point: Point, retreat: F64 = 0.0) {
+  place = on_canvas(tab, point, retreat)
+  tab.point_at(css("canvas"), place.x, place.y)
+}
+
+pub fn click_at(tab: BrowserTab, point: Point) {
+  point_to(tab, point)
+  tab.pointer_down()
+  tab.pointer_up()
+}
+
+pub fn click_flower(tab: BrowserTab, pose: Pose) { click_at(tab, flower_at(pose)) }
+
+pub fn set_feather(tab: BrowserTab, feather: Feather, tilt: Int, species: Species = :bee) {
+  click_at(tab, layout_of(species).feathers[feather])
+  tab.click("Tilt {tilt}")
+}
+
+pub fn solve_first_bird(tab: BrowserTab) {
+  for feather, tilt in first_answer { set_feather(tab, feather, tilt) }
+}
+
+pub fn status(tab: BrowserTab) -> Text { tab.texts(css(".progress p")).join(" ") }
+
+pub fn shows_pose(tab: BrowserTab, pose: Pose) -> Bool {
+  tab.name_of(css("canvas")).contains("in pose {pose}")
+}
+
+// The tilt buttons that are pressed, which are the selected feather's tilt or its notes.
+pub fn chosen_tilts(tab: BrowserTab) -> List<Text> { tab.texts(css(".tilts [aria-pressed=true]")) }
+
+pub fn color_at(tab: BrowserTab, point: Point, retreat: F64 = 0.0) -> TestColor {
+  place = on_canvas(tab, point, retreat)
+  tab.color_at(css("canvas"), place.x, place.y)
+}
+
+// How each feather is drawn, once the picture has settled: * is flashing, . is black, ? is unset.
+pub fn drawn_feathers(tab: BrowserTab, species: Species = :bee, retreat: F64 = 0.0) -> Text {
+  wait(2s)
+  layout = layout_of(species)
+  var looks = ""
+  for center in layout.feathers {
+    // This spot is clear of the number, the shaft and the threads.
+    color = color_at(tab, center + Point { x: 0.26, y: 0.15 } * layout.pitch, retreat)
+    brightest = max(color.r, max(color.g, color.b))
+    is_gray = color.g > color.r and (color.g - color.b).abs() < 12
+    looks.add(if brightest > 140 { "*" } else if brightest > 45 and is_gray { "?" } else { "." })
+  }
+
+  looks
+}

@@ -1,5 +1,6 @@
 import ./controls { Progress, TiltPad }
 import ./game
+import ./notebook { Notebook }
 import ./stage { Stage }
 
 view Page() {
@@ -14,6 +15,7 @@ view Page() {
       } else {
         <TiltPad/>
         <Progress/>
+        <Notebook/>
       }
     </aside>
   </main>

@@ -11,6 +11,7 @@ import ./scene/scene { Overlay, Scene }
 pub var bird = Bird { species: :bee, number: 1 }
 pub var sheet = Sheet.blank(7)
 pub var pose: Pose = facing_forward
+pub var seen_poses: List<Pose> = [facing_forward]
 pub var selected: Feather = 0
 
 // While this is on, choosing a tilt only makes a note of it.
@@ -30,7 +31,10 @@ pub live scene = Scene {
   overlay: Overlay.of(@puzzle.clues, @sheet, @pose, @selected),
 }
 
-pub fn turn_to(next: Pose) { @pose = next }
+pub fn turn_to(next: Pose) {
+  @pose = next
+  if not @seen_poses.has(next) { @seen_poses.push(next) }
+}
 
 pub fn select(feather: Feather) { @selected = feather }
 

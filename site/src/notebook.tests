@@ -1,0 +1,44 @@
+import test_tabs { BrowserTab, css }
+import ./player { click_at, click_flower, layout_of, open_game, set_feather, shows_pose }
+
+with test_tabs
+
+fn counts(tab: BrowserTab) -> Text {
+  tab.texts(css(".count")).chunks(5).map(row => row.join("")).list().join(" ")
+}
+
+fn held_tilts(tab: BrowserTab, line: Int) -> List<Text> {
+  tab.texts(css("tr[aria-rowindex='{line + 1}'] .held b"))
+}
+
+test "counts are written down as the head turns to them" {
+  tab = open_game()
+  expect counts(tab) == "??2?? ??1?? ??3??"
+  tab.click("Pose 4")
+  expect shows_pose(tab, 4)
+    and tab.is_visible("In pose 4, tilts 3, 4 and 5 flash. Turn the head to read the other poses.")
+  expect counts(tab) == "??21? ??1·? ??32?"
+  for pose in [5, 2, 1] { click_flower(tab, pose) }
+  expect counts(tab) == "··211 001·· 12321"
+  expect tab.is_visible("In pose 1, tilts 1 and 2 flash.")
+}
+
+test "the notebook follows the selected feather, and says what its rows must hold" {
+  tab = open_game()
+  click_at(tab, layout_of(:bee).feathers[4])
+  expect tab.texts(css(".held b")) == []
+  for pose in 1..=5 { tab.click("Pose {pose}") }
+  expect counts(tab) == "12121 ··100 22100"
+  expect [1, 2, 3].map(line => held_tilts(tab, line)) == [["1", "3", "5"], ["2"], ["1", "2"]]
+}
+
+test "a count that can't be met is marked in its own pose" {
+  tab = open_game()
+  for pose in 1..=5 { tab.click("Pose {pose}") }
+  set_feather(tab, 2, 3)
+
+  // Both slanting rows have no flash in pose 2, and the falling one needs two in pose 5.
+  expect tab.texts(css(".count.broken")) == ["0", "0", "2"]
+  tab.click("Tilt 5")
+  expect tab.texts(css(".count.broken")) == []
+}

@@ -1,7 +1,10 @@
 import ./controls { Progress, TiltPad }
 import ./game
 import ./notebook { Notebook }
+import ./picker { Picker }
 import ./stage { Stage }
+
+task name_the_bird { game.open(game.bird) }
 
 view Page() {
   <main class="dark">
@@ -10,6 +13,7 @@ view Page() {
     </header>
     <Stage/>
     <aside>
+      <Picker/>
       if game.is_finished {
         <h2>"Every feather is in its place"</h2>
       } else {

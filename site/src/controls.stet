@@ -35,6 +35,12 @@ pub view TiltPad() {
         "Notes"
       </button>
       <button class="ghost" on.click={game.erase()}><Icon name={icons.eraser}/>"Erase"</button>
+      <button class="ghost" disabled={not game.can_undo} on.click={game.undo_step()}>
+        <Icon name={icons.undo_2}/>"Undo"
+      </button>
+      <button class="ghost" disabled={not game.can_redo} on.click={game.redo_step()}>
+        <Icon name={icons.redo_2}/>"Redo"
+      </button>
     </div>
   </section>
 }

@@ -1,26 +1,42 @@
 // The state of play, and everything that the player can do to it.
+import router
+import storage
+import extra/undo
+import ./journal { Entry, Journal }
 import ./rules/patch { Feather }
 import ./rules/review
 import ./rules/setter { set_puzzle }
-import ./rules/sheet { Sheet }
-import ./rules/species { Bird }
+import ./rules/sheet { Mark, Sheet }
+import ./rules/species { Bird, BirdNumber, Species }
 import ./rules/tilt { Pose, Tilt, facing_forward }
 import ./scene/layout { Layout }
 import ./scene/scene { Overlay, Scene }
 
-pub var bird = Bird { species: :bee, number: 1 }
-pub var sheet = Sheet.blank(7)
+var history = undo.History<Sheet>.new()
+
+// Undo would erase what another tab has just done, so it starts afresh from there.
+live saved = storage.slot("feathers", Journal {}, on.outside_change: @history.clear())
+
+pub var bird = bird_in_address()
+  else @saved.value.last_opened
+  else Bird { species: :bee, number: 1 }
+
 pub var pose: Pose = facing_forward
-pub var seen_poses: List<Pose> = [facing_forward]
 pub var selected: Feather = 0
 
 // While this is on, choosing a tilt only makes a note of it.
 pub var is_noting = false
 
+pub live journal = @saved.value
 pub live puzzle = set_puzzle(@bird)
-pub live is_finished = review.is_finished(@puzzle, @sheet)
-
+live entry = @journal.entry_for(@bird)
 live layout = Layout.of(@puzzle.clues.patch)
+
+pub live sheet = @entry.sheet
+pub live seen_poses = @entry.seen_poses
+pub live is_finished = review.is_finished(@puzzle, @sheet)
+pub live can_undo = @history.can_undo()
+pub live can_redo = @history.can_redo()
 
 pub live scene = Scene {
   species: @bird.species,
@@ -31,21 +47,85 @@ pub live scene = Scene {
   overlay: Overlay.of(@puzzle.clues, @sheet, @pose, @selected),
 }
 
+fn bird_in_address() -> Bird? {
+  species = try Species.from_name(try router.query("bird"))
+  number = try (try router.query("no")).to_int()
+  Bird { species, number: try BirdNumber.of(number) }
+}
+
+// The address names the bird, so that it can be sent to a friend.
+pub fn open(next: Bird) {
+  if next != @bird {
+    (@bird, @pose, @selected, @is_noting) = (next, facing_forward, 0, false)
+    @history.clear()
+  }
+
+  @saved.change(it => it.last_opened = next)
+  router.replace("?bird={next.species.name}&no={next.number}")
+}
+
+fn save(changed: Entry) {
+  @saved.change(it => {
+    it.put(changed)
+    it.last_opened = changed.bird
+  })
+}
+
+fn save_sheet(changed: Sheet) {
+  was_finished = @entry.was_finished or review.is_finished(@puzzle, changed)
+  save(Entry { ..@entry, sheet: changed, was_finished })
+}
+
 pub fn turn_to(next: Pose) {
   @pose = next
-  if not @seen_poses.has(next) { @seen_poses.push(next) }
+  if not @seen_poses.has(next) { save(Entry { ..@entry, seen_poses: @seen_poses + [next] }) }
 }
 
 pub fn select(feather: Feather) { @selected = feather }
 
 pub fn toggle_noting() { @is_noting = not @is_noting }
 
-pub fn choose(tilt: Tilt) {
-  if @is_finished { return }
-  edit mark = @sheet.marks[@selected]
-  if @is_noting { mark.toggle_note(tilt) } else { mark.toggle_tilt(tilt) }
+// Makes a change as one step for Undo.
+fn change_sheet(change: fn(edit Sheet)) {
+  var changed = copy @sheet
+  change(edit changed)
+  if changed == @sheet { return }
+  @history.record(@sheet)
+  save_sheet(changed)
 }
 
-pub fn erase() {
-  if not @is_finished { @sheet.marks[@selected].erase() }
+fn change_selected(change: fn(edit Mark)) {
+  if not @is_finished {
+    change_sheet((edit changed) => change(edit changed.marks[@selected]))
+  }
+}
+
+pub fn choose(tilt: Tilt) {
+  change_selected((edit mark) => if @is_noting {
+    mark.toggle_note(tilt)
+  } else {
+    mark.toggle_tilt(tilt)
+  })
+}
+
+pub fn erase() { change_selected((edit mark) => mark.erase()) }
+
+pub fn start_over() {
+  change_sheet((edit changed) => changed = Sheet.blank(changed.marks.size))
+}
+
+pub fn undo_step() {
+  var earlier = copy @sheet
+  if @history.undo(edit earlier) { go_back_to(earlier) }
+}
+
+pub fn redo_step() {
+  var later = copy @sheet
+  if @history.redo(edit later) { go_back_to(later) }
+}
+
+// This selects the feather that changes, so that the player sees what was undone.
+fn go_back_to(version: Sheet) {
+  @selected = version.first_difference(@sheet) else @selected
+  save_sheet(version)
 }

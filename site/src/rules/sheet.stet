@@ -1,13 +1,14 @@
 // What the player has written on a throat so far. It may well be wrong.
+import json { Json }
 import ./patch { Feather }
 import ./tilt { Tilt }
 import ./tilt_set { TiltSet, any_tilt, no_tilt }
 
 // `notes` has the tilts that the player thinks are still possible, and is empty if they haven't
 // said. They're kept under a tilt, so that they come back if it's erased.
-pub data Mark { tilt: Tilt? = none, notes: TiltSet = no_tilt }
+pub data Mark is Json { tilt: Tilt? = none, notes: TiltSet = no_tilt }
 
-pub data Sheet { marks: List<Mark> }
+pub data Sheet is Json { marks: List<Mark> }
 
 pub fn Sheet.blank(size: Size) -> Sheet { Sheet { marks: List.filled(size, Mark {}) } }
 
@@ -20,6 +21,14 @@ pub fn Sheet.tilt_of(self, feather: Feather) -> Tilt? { @marks.get(feather)?.til
 pub fn Sheet.set_count(self) -> Size { @marks.count(mark => mark.tilt is not none) }
 
 pub fn Sheet.is_blank(self) -> Bool { @marks.all(mark => mark == Mark {}) }
+
+pub fn Sheet.first_difference(self, other: Sheet) -> Feather? {
+  for feather, mark in @marks {
+    if other.marks.get(feather) != mark { return feather }
+  }
+
+  none
+}
 
 // Choosing the tilt that a feather already has takes it off again.
 pub fn Mark.toggle_tilt(edit self, tilt: Tilt) {

@@ -1,9 +1,11 @@
 // The tilts that one feather might have. The setter makes millions of these, so each is one byte.
+import json { Json }
 import ./tilt { Tilt, all_tilts }
 
 type Bits = u8 where it < 32
 
 pub type TiltSet { bits: Bits }
+pub TiltSet is Json
 
 pub const no_tilt = TiltSet { bits: 0 }
 pub const any_tilt = TiltSet { bits: 31 }

@@ -1,0 +1,112 @@
+import test_tabs { css, wait }
+import ./player {
+  chosen_tilts, drawn_feathers, open_game, set_feather, shows_pose, solve_first_bird, status,
+}
+
+with test_tabs
+
+test "work is kept through a reload, and through a visit to another bird" {
+  tab = open_game()
+  set_feather(tab, 6, 2)
+  tab.click("Pose 1")
+  tab.click("Choose a bird")
+  tab.click("Anna’s hummingbird")
+  expect status(tab) == "0 of 19 feathers set" and shows_pose(tab, 3) and tab.is_disabled("Undo")
+  expect tab.address() == "/?bird=annas&no=1"
+
+  tab.visit("/")
+  expect status(tab) == "0 of 19 feathers set"
+  tab.click("Choose a bird")
+  tab.click("Bee hummingbird")
+  expect drawn_feathers(tab) == "??????*"
+  expect tab.count(css("[aria-label='Not read yet']")) == 9
+}
+
+test "leaving a large bird for a small one doesn't keep a feather that isn't there" {
+  tab = open_game("/?bird=fiery&no=2")
+  set_feather(tab, 36, 3, :fiery)
+  tab.click("Choose a bird")
+  tab.click("Bee hummingbird")
+  tab.click("Tilt 4")
+  expect drawn_feathers(tab) == "*??????"
+}
+
+test "an address chooses the bird, unless it makes no sense" {
+  tab = open_game("/?bird=costas&no=812")
+  expect tab.texts(css(".bird-name")) == ["Costa’s hummingbird no. 812"]
+  for address in ["/?bird=dodo&no=1", "/?bird=ruby&no=0", "/?bird=ruby&no=x", "/?bird=ruby"] {
+    tab.visit(address)
+    expect tab.texts(css(".bird-name")) == ["Costa’s hummingbird no. 812"]
+  }
+}
+
+test "undo and redo step through tilts and notes, and select the feather that changed" {
+  tab = open_game()
+  tab.click("Erase")
+  expect tab.is_disabled("Undo") and tab.is_disabled("Redo")
+  set_feather(tab, 0, 4)
+  tab.click("Tilt 3")
+  set_feather(tab, 1, 2)
+  tab.click("Undo")
+  tab.click("Undo")
+  expect chosen_tilts(tab) == ["4"] and status(tab) == "1 of 7 feathers set"
+  tab.click("Redo")
+  expect chosen_tilts(tab) == ["3"]
+  tab.click("Tilt 4")
+  expect tab.is_disabled("Redo")
+}
+
+test "starting over can be undone" {
+  tab = open_game()
+  set_feather(tab, 0, 4)
+  set_feather(tab, 1, 2)
+  tab.click("Choose a bird")
+  tab.click("Start this one over")
+  expect status(tab) == "0 of 7 feathers set"
+  tab.click("Undo")
+  expect status(tab) == "2 of 7 feathers set"
+}
+
+test "a finished bird is counted once, and the next of its species is offered" {
+  tab = open_game()
+  solve_first_bird(tab)
+  tab.click("Choose a bird")
+  expect tab.texts(css(".choice"))[0]
+    == "Bee hummingbird First steps · 7 feathers · no. 2 1 finished"
+  expect tab.count(css(".choice .badge")) == 1
+  tab.click("Bee hummingbird")
+  expect tab.address() == "/?bird=bee&no=2" and status(tab) == "0 of 7 feathers set"
+}
+
+test "two tabs share their work, and Undo in one doesn't erase the other's" {
+  (first, second) = (open_game(), open_game())
+  set_feather(first, 0, 4)
+  set_feather(second, 1, 2)
+  expect status(first) == "2 of 7 feathers set" and first.is_disabled("Undo")
+
+  second.click("Choose a bird")
+  second.click("Anna’s hummingbird")
+  set_feather(first, 2, 5)
+  second.click("Tilt 3")
+  expect status(first) == "3 of 7 feathers set"
+    and second.texts(css(".bird-name")) == ["Anna’s hummingbird no. 1"]
+}
+
+test "the game goes on if nothing can be saved" {
+  tab = open_game()
+  tab.set_storage_full(true)
+  set_feather(tab, 0, 4)
+  set_feather(tab, 1, 2)
+  expect status(tab) == "2 of 7 feathers set"
+}
+
+test "a saved sheet of the wrong size is set aside" {
+  tab = open_game()
+  tab.store(
+    :local,
+    "feathers",
+    `{"entries":[{"bird":{"species":"bee","number":1},"sheet":{"marks":[{"tilt":4}]}}]}`,
+  )
+  set_feather(tab, 6, 2)
+  expect status(tab) == "1 of 7 feathers set"
+}

@@ -1,0 +1,39 @@
+// What's saved in the browser: the player's work on each bird, and the one that they last opened.
+import json { Json }
+import ./rules/sheet { Sheet }
+import ./rules/species { Bird, Species, feather_count }
+import ./rules/tilt { Pose, facing_forward }
+
+// `was_finished` stays true if the player starts the bird over.
+pub data Entry is Json {
+  bird: Bird,
+  sheet: Sheet,
+  seen_poses: List<Pose> = [facing_forward],
+  was_finished: Bool = false,
+} where sheet.marks.size == feather_count(bird.species)
+
+pub data Journal is Json { last_opened: Bird? = none, entries: List<Entry> = [] }
+
+pub fn Journal.entry_for(self, bird: Bird) -> Entry {
+  @entries.first_where(entry => entry.bird == bird)
+    else Entry { bird, sheet: Sheet.blank(feather_count(bird.species)) }
+}
+
+pub fn Journal.put(edit self, entry: Entry) {
+  // Work on one bird never costs the player their work on another.
+  claim every other in old @entries { other.bird == entry.bird or @entries.has(other) }
+  claim @entry_for(entry.bird) == entry
+
+  @entries.retain(other => other.bird != entry.bird)
+  @entries.push(entry)
+}
+
+pub fn Journal.finished_count(self, species: Species) -> Size {
+  @entries.count(entry => entry.bird.species == species and entry.was_finished)
+}
+
+pub fn Journal.first_unfinished(self, species: Species) -> Bird {
+  var bird = Bird { species, number: 1 }
+  while @entry_for(bird).was_finished { bird.number += 1 }
+  bird
+}

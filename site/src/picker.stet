@@ -1,0 +1,73 @@
+// The button that names the present bird, and the dialog in which to choose another.
+import icons { Icon }
+import widgets/dialog
+import ./game
+import ./rules/species { Species, feather_count }
+import ./rules/tilt { all_tilts }
+import ./scene/plumage { plumage_of }
+
+pub view Picker() {
+  var is_open = false
+
+  <button
+    class="bird-name"
+    aria-label="Choose a bird"
+    aria-haspopup="dialog"
+    on.click={@is_open = true}
+  >
+    <Swatch species={game.bird.species}/>
+    <span class="name">"{game.bird.species.title} " <small>"no. {game.bird.number}"</small></span>
+    <Icon name={icons.chevron_down}/>
+  </button>
+  if @is_open {
+    <dialog.Dialog aria-label="Choose a bird" on.close={@is_open = false}>
+      <h2>"Choose a bird"</h2>
+      <div class="choices">
+        for species in Species.all { <Choice species={species} on.pick={@is_open = false}/> }
+      </div>
+      <footer>
+        <button
+          class="ghost"
+          disabled={game.sheet.is_blank()}
+          on.click={
+            game.start_over()
+            @is_open = false
+          }
+        >
+          "Start this one over"
+        </button>
+        <button on.click={@is_open = false}>"Close"</button>
+      </footer>
+    </dialog.Dialog>
+  }
+}
+
+view Choice(species: Species, on.pick) {
+  // Choosing the species that's being worked on doesn't leave that bird for another.
+  live is_under_way = species == game.bird.species and not game.is_finished
+  live bird = if @is_under_way { game.bird } else { game.journal.first_unfinished(species) }
+  live finished = game.journal.finished_count(species)
+
+  <button
+    class="plain choice"
+    aria-label={species.title}
+    aria-current={if species == game.bird.species { "true" }}
+    on.click={
+      game.open(@bird)
+      on.pick()
+    }
+  >
+    <Swatch species={species}/>
+    <span class="name">
+      {species.title}
+      <small>"{species.difficulty} · {feather_count(species)} feathers · no. {@bird.number}"</small>
+    </span>
+    if @finished > 0 { <span class="badge success">"{@finished} finished"</span> }
+  </button>
+}
+
+view Swatch(species: Species) {
+  <span class="swatch" aria-hidden="true">
+    for tilt in all_tilts { <i style.--hue={plumage_of(species).hue_of(tilt)}></i> }
+  </span>
+}

@@ -1,4 +1,4 @@
-import ./controls { Progress, TiltPad }
+import ./controls { HintCard, Progress, TiltPad }
 import ./game
 import ./notebook { Notebook }
 import ./picker { Picker }
@@ -18,6 +18,7 @@ view Page() {
         <h2>"Every feather is in its place"</h2>
       } else {
         <TiltPad/>
+        if game.hint is some(hint) { <HintCard hint={hint}/> }
         <Progress/>
         <Notebook/>
       }

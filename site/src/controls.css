@@ -46,6 +46,9 @@
 .tools { display: grid; grid-auto-flow: column; grid-auto-columns: 1fr; gap: 0.4rem }
 .tools button { flex-direction: column; gap: 0.15rem; height: auto; padding: 0.45rem 0; font-size: 0.8rem }
 
+.hint { padding: 0.75rem 0.9rem; border-inline-start: 3px solid var(--primary); border-radius: 4px; background: var(--card) }
+.hint p { font-size: 0.9rem }
+
 @media (max-width: 52rem) and (orientation: portrait) {
   .tilts button { height: 3.75rem }
   .pad h2 { font-size: 0.95rem }

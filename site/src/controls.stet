@@ -1,6 +1,7 @@
 // The buttons that set the selected feather, and the line that says how the throat is going.
 import icons { Icon }
 import ./game
+import ./rules/hint { Hint }
 import ./rules/tilt { Tilt, all_tilts, flashes }
 import ./scene/plumage { plumage_of }
 import ./words
@@ -41,6 +42,9 @@ pub view TiltPad() {
       <button class="ghost" disabled={not game.can_redo} on.click={game.redo_step()}>
         <Icon name={icons.redo_2}/>"Redo"
       </button>
+      <button class="ghost" on.click={game.show_hint()}>
+        <Icon name={icons.lightbulb}/>"Hint"
+      </button>
     </div>
   </section>
 }
@@ -67,4 +71,21 @@ view TiltButton(tilt: Tilt) {
     <span class="vane" style.rotate="{(3 - tilt) * 14}deg"></span>
     <b>"{tilt}"</b>
   </button>
+}
+
+pub view HintCard(hint: Hint) {
+  <section class="hint" aria-label="The next step">
+    <p id="explanation">{words.explanation(hint, game.sheet)}</p>
+    <div class="row">
+      <button
+        class="primary small"
+        autofocus
+        aria-describedby="explanation"
+        on.click={game.apply_hint()}
+      >
+        if hint is :mistake(_) { "Erase it" } else { "Mark it" }
+      </button>
+      <button class="ghost small" on.click={game.dismiss_hint()}>"Leave it to me"</button>
+    </div>
+  </section>
 }

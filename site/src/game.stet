@@ -3,6 +3,7 @@ import router
 import storage
 import extra/undo
 import ./journal { Entry, Journal }
+import ./rules/hint { Hint, hint_for }
 import ./rules/patch { Feather }
 import ./rules/review
 import ./rules/setter { set_puzzle }
@@ -14,8 +15,11 @@ import ./scene/scene { Overlay, Scene }
 
 var history = undo.History<Sheet>.new()
 
-// Undo would erase what another tab has just done, so it starts afresh from there.
-live saved = storage.slot("feathers", Journal {}, on.outside_change: @history.clear())
+// The hint that's showing. It goes when the sheet or the selection changes.
+pub var hint: Hint? = none
+
+// Undo or an old hint would erase what another tab has just done.
+live saved = storage.slot("feathers", Journal {}, on.outside_change: forget_past())
 
 pub var bird = bird_in_address()
   else @saved.value.last_opened
@@ -44,7 +48,7 @@ pub live scene = Scene {
   sheet: @sheet,
   pose: @pose,
   is_on_show: @is_finished,
-  overlay: Overlay.of(@puzzle.clues, @sheet, @pose, @selected),
+  overlay: Overlay.of(@puzzle.clues, @sheet, @pose, @selected).citing(@hint),
 }
 
 fn bird_in_address() -> Bird? {
@@ -57,11 +61,16 @@ fn bird_in_address() -> Bird? {
 pub fn open(next: Bird) {
   if next != @bird {
     (@bird, @pose, @selected, @is_noting) = (next, facing_forward, 0, false)
-    @history.clear()
+    forget_past()
   }
 
   @saved.change(it => it.last_opened = next)
   router.replace("?bird={next.species.name}&no={next.number}")
+}
+
+fn forget_past() {
+  @history.clear()
+  @hint = none
 }
 
 fn save(changed: Entry) {
@@ -72,6 +81,7 @@ fn save(changed: Entry) {
 }
 
 fn save_sheet(changed: Sheet) {
+  @hint = none
   was_finished = @entry.was_finished or review.is_finished(@puzzle, changed)
   save(Entry { ..@entry, sheet: changed, was_finished })
 }
@@ -81,7 +91,7 @@ pub fn turn_to(next: Pose) {
   if not @seen_poses.has(next) { save(Entry { ..@entry, seen_poses: @seen_poses + [next] }) }
 }
 
-pub fn select(feather: Feather) { @selected = feather }
+pub fn select(feather: Feather) { (@selected, @hint) = (feather, none) }
 
 pub fn toggle_noting() { @is_noting = not @is_noting }
 
@@ -129,3 +139,19 @@ fn go_back_to(version: Sheet) {
   @selected = version.first_difference(@sheet) else @selected
   save_sheet(version)
 }
+
+// The head turns through the poses that the hint speaks of, so that their counts are in the
+// notebook.
+pub fn show_hint() {
+  found = hint_for(@puzzle, @sheet) else return
+  (@selected, @hint) = (found.feather(), found)
+  if found is :step(:turn(from, _), _) { turn_to(from.pose) }
+  if found is :step(:count(count) | :turn(_, count), _) { turn_to(count.pose) }
+}
+
+pub fn apply_hint() {
+  found = copy @hint else return
+  change_sheet((edit changed) => found.apply(edit changed))
+}
+
+pub fn dismiss_hint() { @hint = none }

@@ -1,6 +1,6 @@
 // The puzzle's marks, which lie over the bird: counts, tilts, notes and warnings.
 import browser
-import ../rules/patch { Direction }
+import ../rules/patch { Direction, Feather }
 import ../rules/sheet { Mark }
 import ../rules/tilt { Tilt }
 import ../rules/tilt_set { no_tilt }
@@ -29,7 +29,11 @@ pub fn draw_overlay(pen: Pen, scene: Scene, motion: Motion) {
   pen.line_cap = :round
   pen.line_join = :round
   for row in scene.overlay.traced_rows { draw_thread(pen, scene, row) }
-  draw_selection(pen, scene, motion)
+  draw_outline(pen, scene, motion, scene.overlay.selected, [])
+  if scene.overlay.dashed is some(feather) {
+    draw_outline(pen, scene, motion, feather, [10.0, 16.0])
+  }
+
   for feather, mark in scene.sheet.marks {
     placed(pen, scene.layout.feathers[feather], scale: scene.layout.pitch / 100.0, () => {
       draw_mark(pen, mark, plumage_of(scene.species))
@@ -59,8 +63,9 @@ fn draw_thread(pen: Pen, scene: Scene, row: Size) {
   for bead in beads { fill_circle(pen, bead, 5.0, color_of(badge.row.direction)) }
 }
 
-fn draw_selection(pen: Pen, scene: Scene, motion: Motion) {
-  on_feather(pen, scene, motion, scene.overlay.selected, () => {
+fn draw_outline(pen: Pen, scene: Scene, motion: Motion, feather: Feather, dashes: [F64]) {
+  on_feather(pen, scene, motion, feather, () => {
+    pen.set_line_dash(dashes)
     pen.translate(0, 3)
     pen.scale(0.9, 0.86)
     stroke_path(pen, Path2D(outline), "rgb(0 0 0 / 0.5)", 11.0)

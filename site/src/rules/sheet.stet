@@ -30,6 +30,16 @@ pub fn Sheet.first_difference(self, other: Sheet) -> Feather? {
   none
 }
 
+// The tilts that the player hasn't ruled out.
+pub fn Mark.options(self) -> TiltSet {
+  if @tilt is some(tilt) { return TiltSet.of([tilt]) }
+  if @notes == no_tilt { any_tilt } else { @notes }
+}
+
+pub fn Mark.leaving(options: TiltSet) -> Mark {
+  if options.tilts() is [tilt] { Mark { tilt } } else { Mark { notes: options } }
+}
+
 // Choosing the tilt that a feather already has takes it off again.
 pub fn Mark.toggle_tilt(edit self, tilt: Tilt) {
   @tilt = if @tilt == tilt { none } else { tilt }

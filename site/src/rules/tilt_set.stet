@@ -47,6 +47,8 @@ pub fn TiltSet.any(self, passes: pure fn(Tilt) -> Bool) -> Bool {
 
 pub fn TiltSet.tilts(self) -> List<Tilt> { all_tilts.filter(tilt => @has(tilt)) }
 
+pub fn TiltSet.size(self) -> Size { all_tilts.count(tilt => @has(tilt)) }
+
 pub fn TiltSet.is_only(self, tilt: Tilt) -> Bool {
   claim result == every other: Tilt { @has(other) == (other == tilt) }
 

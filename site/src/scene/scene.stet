@@ -1,5 +1,6 @@
 // All that the picture has to show, as a plain value.
 import ../rules/clues { Clues }
+import ../rules/hint { Hint }
 import ../rules/patch { Feather, Row }
 import ../rules/review { Standing, clashes, standing_of }
 import ../rules/sheet { Sheet }
@@ -22,6 +23,7 @@ pub data Overlay {
   badges: List<Badge> = [],
   selected: Feather = 0,
   traced_rows: List<Size> = [],
+  dashed: Feather? = none,
   clashes: List<(Feather, Feather)> = [],
   broken_poses: List<Pose> = [],
 }
@@ -36,6 +38,15 @@ pub fn Overlay.of(clues: Clues, sheet: Sheet, pose: Pose, selected: Feather) -> 
     traced_rows: clues.patch.rows_through(selected),
     clashes: clashes(clues.patch, sheet),
     broken_poses: review.broken_poses(clues, sheet),
+  }
+}
+
+// A hint's step shows only the row or the neighbor that it reasons from.
+pub fn Overlay.citing(take self, hint: Hint?) -> Overlay {
+  some(:step(fact, _)) = hint else return self
+  match fact {
+    :count(count) | :turn(_, count) => Overlay { ..self, traced_rows: [count.row] }
+    :touch(_, neighbor) => Overlay { ..self, traced_rows: [], dashed: neighbor }
   }
 }
 

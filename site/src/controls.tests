@@ -1,0 +1,56 @@
+import test_tabs { css }
+import ./player { chosen_tilts, click_at, layout_of, open_game, set_feather, shows_pose, status }
+
+with test_tabs
+
+test "a hint turns the head to its count, and marks nothing until it's asked to" {
+  tab = open_game()
+  for feather, tilt in [4, 2, 5, 3, 1, 4] { set_feather(tab, feather, tilt) }
+  tab.click("Notes")
+  for tilt in [1, 2] {
+    click_at(tab, layout_of(:bee).feathers[6])
+    tab.click("Tilt {tilt}")
+  }
+
+  tab.click("Pose 5")
+  tab.click("Hint")
+  expect tab.texts(css(".hint p")) == [
+    "In pose 3 this row has 2 flashes, which takes every feather that can still be tilt 2, 3 or 4. So the outlined feather must be tilt 2.",
+  ]
+
+  expect shows_pose(tab, 3) and status(tab) == "6 of 7 feathers set"
+  tab.click("Mark it")
+  expect tab.is_visible("Every feather is in its place")
+}
+
+test "a hint finds a wrong feather, which can be erased and brought back" {
+  tab = open_game()
+  set_feather(tab, 3, 2)
+  set_feather(tab, 0, 4)
+  tab.click("Hint")
+  expect tab.is_visible("The outlined feather has the wrong tilt.") and chosen_tilts(tab) == ["2"]
+  tab.click("Erase it")
+  expect status(tab) == "1 of 7 feathers set"
+  tab.click("Undo")
+  expect status(tab) == "2 of 7 feathers set"
+}
+
+test "a hint goes as soon as it might be out of date" {
+  tab = open_game()
+  tab.click("Tilt 4")
+  tab.click("Hint")
+  tab.click("Pose 2")
+  expect tab.is_visible("Mark it")
+  match each(0..5) {
+    0 => tab.click("Tilt 5")
+    1 => tab.click("Undo")
+    2 => click_at(tab, layout_of(:bee).feathers[5])
+    3 => set_feather(open_game(), 6, 2)
+    else => {
+      tab.click("Choose a bird")
+      tab.click("Anna’s hummingbird")
+    }
+  }
+
+  expect not tab.is_visible("Mark it")
+}

@@ -1,5 +1,7 @@
 import ./controls { HintCard, Progress, TiltPad }
 import ./game
+import ./help { Help }
+import ./keys
 import ./notebook { Notebook }
 import ./picker { Picker }
 import ./stage { Stage }
@@ -7,9 +9,10 @@ import ./stage { Stage }
 task name_the_bird { game.open(game.bird) }
 
 view Page() {
-  <main class="dark">
+  <main class="dark" on.keydown={keys.press(event)}>
     <header>
       <h1>"Feathers That Catch the Light"</h1>
+      <Help/>
     </header>
     <Stage/>
     <aside>

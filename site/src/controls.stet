@@ -27,6 +27,14 @@ pub view TiltPad() {
     <h2>
       if game.is_noting { "Note the tilts that it might have" } else { "Tilt the outlined feather" }
     </h2>
+    <p id="selection" class="sr-only" role="status">
+      {words.description(
+        game.puzzle.clues.patch,
+        game.selected,
+        game.sheet.marks[game.selected],
+        game.pose,
+      )}
+    </p>
     <div class="tilts" class.noting={game.is_noting}>
       for tilt in all_tilts { <TiltButton tilt={tilt}/> }
     </div>

@@ -3,9 +3,11 @@ import ./rules/clues { Count }
 import ./rules/comparing { tilt_darkened_by_turn, tilt_lit_by_turn }
 import ./rules/deduction { Fact }
 import ./rules/hint { Hint }
-import ./rules/sheet { Sheet }
+import ./rules/patch { Feather, Patch }
+import ./rules/sheet { Mark, Sheet }
 import ./rules/tally { Finding }
 import ./rules/tilt { Pose, flashes, tilts_flashing_in }
+import ./rules/tilt_set { no_tilt }
 
 // As in "1, 2 or 3".
 pub fn listing<Number: Shown>(numbers: [Number], last_word: Str) -> Text {
@@ -92,4 +94,17 @@ fn turn_reason(from: Count, to: Count) -> Text {
   }
 
   "{start} {meaning}"
+}
+
+// What a screen reader says of the selected feather.
+pub fn description(patch: Patch, feather: Feather, mark: Mark, pose: Pose) -> Text {
+  tier = patch.spots[feather].tier
+  place = patch.spots[..=feather].count(spot => spot.tier == tier)
+  state = match mark.tilt {
+    some(tilt) => "tilt {tilt}, {if flashes(tilt, pose) { "flashing" } else { "black" }}"
+    none if mark.notes == no_tilt => "not set"
+    none => "noted as {listing(mark.notes.tilts(), "or")}"
+  }
+
+  "Line {tier + 1}, feather {place}: {state}"
 }

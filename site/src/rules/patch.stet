@@ -92,3 +92,25 @@ pub fn Patch.rows_through(self, feather: Feather) -> List<Size> {
 
   found
 }
+
+pub type Heading = left | right | up | down
+
+// Where an arrow key leads. Up and down zigzag, so as to stay in one column.
+pub fn Patch.moved(self, feather: Feather, heading: Heading) -> Feather {
+  spot = @spots[feather]
+  side: i32 = if spot.tier % 2 == 0 { 1 } else { -1 }
+  steps: List<(i32, i32)> = match heading {
+    :left => [(0, -2)]
+    :right => [(0, 2)]
+    :up => [(-1, side), (-1, -side)]
+    :down => [(1, side), (1, -side)]
+  }
+
+  for (down, across) in steps {
+    if @spots.find(Spot { tier: spot.tier + down, column: spot.column + across }) is some(next) {
+      return next
+    }
+  }
+
+  feather
+}

@@ -25,3 +25,9 @@ test "every feather is in one row of each direction" {
     expect patch.rows_through(feather).map(row => patch.rows[row].direction) == Direction.all
   }
 }
+
+test "arrows stop at the edge, and going down and back up returns" {
+  expect Heading.all.map(heading => rosette().moved(0, heading)) == [0, 1, 0, 3]
+  expect Heading.all.map(heading => rosette().moved(3, heading)) == [2, 4, 0, 5]
+  expect Heading.all.map(heading => rosette().moved(2, heading)) == [2, 3, 0, 5]
+}

@@ -1,0 +1,54 @@
+// The keyboard. One list feeds both the keys and the help, so they can't disagree.
+import widgets/shortcuts { Command }
+import ./game
+import ./rules/patch { Heading }
+import ./rules/tilt { Tilt, all_tilts, turned }
+
+pub type Action = choose(Tilt) | move(Heading) | turn(steps: i8) | note | erase | undo | redo | hint
+
+pub live commands: List<Command<Action>> = all_tilts.map(
+  tilt => command(:choose(tilt), "Tilt {tilt}", "{tilt}")
+)
+  + Heading.all.map(heading => command(:move(heading), "Move {heading.name}", heading.name))
+  + [
+    command(:turn(-1), "Turn left", "q"),
+    command(:turn(1), "Turn right", "e"),
+    command(:note, "Notes", "n"),
+    command(:erase, "Erase", "backspace"),
+    command(:erase, "Erase", "delete"),
+    command(:undo, "Undo", "mod+z"),
+    command(:redo, "Redo", "mod+shift+z"),
+    command(:hint, "Hint", "h"),
+  ]
+
+var listener = shortcuts.Listener()
+
+fn command(id: Action, label: Str, keys: Str) -> Command<Action> { Command { id, label, keys } }
+
+pub fn press(event: KeyEvent) {
+  chosen = @listener.press(event, @commands) else return
+  if game.scene.is_on_show { admire(chosen) } else { play(chosen) }
+}
+
+fn play(chosen: Action) {
+  match chosen {
+    :choose(tilt) => game.choose(tilt)
+    :move(heading) => game.select(game.puzzle.clues.patch.moved(game.selected, heading))
+    :turn(steps) => game.turn_to(turned(game.pose, steps))
+    :note => game.toggle_noting()
+    :erase => game.erase()
+    :undo => game.undo_step()
+    :redo => game.redo_step()
+    :hint => game.show_hint()
+  }
+}
+
+// A bird that's on show can only be turned.
+fn admire(chosen: Action) {
+  match chosen {
+    :move(:left) => game.turn_to(turned(game.pose, -1))
+    :move(:right) => game.turn_to(turned(game.pose, 1))
+    :turn(steps) => game.turn_to(turned(game.pose, steps))
+    else => {}
+  }
+}

@@ -1,0 +1,58 @@
+import test_tabs { BrowserTab, css }
+import ./player { open_game, shows_pose, status }
+
+with test_tabs
+
+fn press_all(tab: BrowserTab, keys: Str) {
+  for key in keys.split(' ') { tab.press(key) }
+}
+
+fn spoken(tab: BrowserTab) -> Text { tab.texts(css("#selection")).join("") }
+
+test "a whole throat can be set from the keyboard, and then the keys only turn the head" {
+  tab = open_game()
+  press_all(tab, "4 right 2 down 1 left 3 left 5 down 4 right 2")
+  expect tab.is_visible("Every feather is in its place")
+  press_all(tab, "3 backspace ctrl+z h left")
+  expect tab.is_visible("Every feather is in its place") and shows_pose(tab, 2)
+}
+
+test "the head stops at either end" {
+  tab = open_game()
+  press_all(tab, "e e e")
+  expect shows_pose(tab, 5)
+  press_all(tab, "q q q q q")
+  expect shows_pose(tab, 1)
+}
+
+test "the selected feather is described as the keys change it" {
+  tab = open_game()
+  press_all(tab, "down n 1 3 n")
+  expect spoken(tab) == "Line 2, feather 2: noted as 1 or 3"
+  press_all(tab, "1")
+  expect spoken(tab) == "Line 2, feather 2: tilt 1, black"
+  press_all(tab, "q")
+  expect spoken(tab) == "Line 2, feather 2: tilt 1, flashing"
+  press_all(tab, "backspace delete")
+  expect spoken(tab) == "Line 2, feather 2: not set"
+  press_all(tab, "ctrl+z ctrl+z ctrl+shift+z")
+  expect spoken(tab) == "Line 2, feather 2: noted as 1 or 3"
+}
+
+test "H and Enter take a hint, again and again" {
+  tab = open_game()
+  for _ in 0..40 {
+    if tab.is_visible("Every feather is in its place") { break }
+    press_all(tab, "h enter")
+  }
+
+  expect tab.is_visible("Every feather is in its place")
+}
+
+test "keys don't reach the bird while the help is open" {
+  tab = open_game()
+  tab.click("How to play")
+  expect tab.texts(css(".lineup .flashing")) == ["1", "2", "3", "2", "3", "4"]
+  press_all(tab, "4 escape")
+  expect status(tab) == "0 of 7 feathers set"
+}

@@ -53,6 +53,16 @@ canvas {
 
 canvas.pointing { cursor: pointer }
 
+.caption {
+  grid-area: stage;
+  place-self: start;
+  max-width: min(11rem, 19%);
+  margin: 1.1rem 1.4rem;
+  color: #d5e8df;
+  font: italic 1.1rem / 1.25 var(--font-heading);
+  pointer-events: none;
+}
+
 aside {
   grid-area: aside;
   display: flex;
@@ -77,5 +87,6 @@ aside h2 { font-size: 1.1rem; font-weight: 500 }
 
   main > header { padding: 0.35rem 0.5rem 0.35rem 1rem }
   h1 { font-size: 1.15rem }
+  .caption { margin: 0.4rem 0.6rem; font-size: 0.8rem }
   aside { gap: 0.8rem; padding: 0.6rem 0.75rem 1.5rem; overflow: visible }
 }

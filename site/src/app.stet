@@ -1,12 +1,16 @@
+// A puzzle in which the player sets the tilt of every feather on a hummingbird's throat.
+import site
+import widgets/toasts
 import ./controls { HintCard, Progress, TiltPad }
 import ./game
 import ./help { Help }
 import ./keys
 import ./notebook { Notebook }
 import ./picker { Picker }
+import ./showing { Finished, Welcome }
 import ./stage { Stage }
 
-task name_the_bird { game.open(game.bird) }
+const config = site.Config { base: "./" }
 
 view Page() {
   <main class="dark" on.keydown={keys.press(event)}>
@@ -16,15 +20,20 @@ view Page() {
     </header>
     <Stage/>
     <aside>
-      <Picker/>
-      if game.is_finished {
-        <h2>"Every feather is in its place"</h2>
+      if game.is_welcoming {
+        <Welcome/>
       } else {
-        <TiltPad/>
-        if game.hint is some(hint) { <HintCard hint={hint}/> }
-        <Progress/>
-        <Notebook/>
+        <Picker/>
+        if game.is_finished { <Finished/> } else { <Playing/> }
       }
     </aside>
+    <toasts.ToastList/>
   </main>
+}
+
+view Playing() {
+  <TiltPad/>
+  if game.hint is some(hint) { <HintCard hint={hint}/> }
+  <Progress/>
+  <Notebook/>
 }

@@ -9,7 +9,7 @@ import ./rules/review
 import ./rules/setter { set_puzzle }
 import ./rules/sheet { Mark, Sheet }
 import ./rules/species { Bird, BirdNumber, Species }
-import ./rules/tilt { Pose, Tilt, facing_forward }
+import ./rules/tilt { Pose, Tilt, all_poses, facing_forward, turned }
 import ./scene/layout { Layout }
 import ./scene/scene { Overlay, Scene }
 
@@ -25,6 +25,8 @@ pub var bird = bird_in_address()
   else @saved.value.last_opened
   else Bird { species: :bee, number: 1 }
 
+pub var is_welcoming = @saved.value.last_opened is none
+var is_led = false
 pub var pose: Pose = facing_forward
 pub var selected: Feather = 0
 
@@ -37,18 +39,44 @@ live entry = @journal.entry_for(@bird)
 live layout = Layout.of(@puzzle.clues.patch)
 
 pub live sheet = @entry.sheet
-pub live seen_poses = @entry.seen_poses
+pub live seen_poses = all_poses.filter(other => other == @pose or @entry.seen_poses.has(other))
 pub live is_finished = review.is_finished(@puzzle, @sheet)
 pub live can_undo = @history.can_undo()
 pub live can_redo = @history.can_redo()
 
-pub live scene = Scene {
+pub live scene = if @is_welcoming { Scene { ..@showcase, pose: @pose } } else { @puzzle_scene }
+
+live showcase = Scene.of_finished(Bird { species: :fiery, number: 2027 })
+
+live puzzle_scene = Scene {
   species: @bird.species,
   layout: @layout,
   sheet: @sheet,
   pose: @pose,
   is_on_show: @is_finished,
   overlay: Overlay.of(@puzzle.clues, @sheet, @pose, @selected).citing(@hint),
+}
+
+task name_the_bird {
+  if not @is_welcoming { open(@bird) }
+}
+
+// A bird on show looks from flower to flower until the player turns it.
+task look_about {
+  run while @scene.is_on_show and not @is_led
+
+  var step: i8 = 1
+  loop {
+    await sleep(1100ms)
+    if Window.matches_media("(prefers-reduced-motion: reduce)") { continue }
+    if turned(@pose, step) == @pose { step = -step }
+    @pose = turned(@pose, step)
+  }
+}
+
+pub fn begin() {
+  (@is_welcoming, @pose) = (false, facing_forward)
+  open(@bird)
 }
 
 fn bird_in_address() -> Bird? {
@@ -81,14 +109,15 @@ fn save(changed: Entry) {
 }
 
 fn save_sheet(changed: Sheet) {
-  @hint = none
+  (@hint, @is_led) = (none, false)
   was_finished = @entry.was_finished or review.is_finished(@puzzle, changed)
   save(Entry { ..@entry, sheet: changed, was_finished })
 }
 
 pub fn turn_to(next: Pose) {
-  @pose = next
-  if not @seen_poses.has(next) { save(Entry { ..@entry, seen_poses: @seen_poses + [next] }) }
+  (@pose, @is_led) = (next, true)
+  if @is_welcoming or @entry.seen_poses.has(next) { return }
+  save(Entry { ..@entry, seen_poses: @entry.seen_poses + [next] })
 }
 
 pub fn select(feather: Feather) { (@selected, @hint) = (feather, none) }

@@ -3,6 +3,7 @@ import icons { Icon }
 import widgets/dialog
 import widgets/shortcuts
 import ./keys
+import ./rules/species { Species }
 import ./rules/tilt { Pose, all_tilts, flashes }
 import ./scene/plumage { plumage_of }
 
@@ -58,13 +59,13 @@ pub view Rules() {
 }
 
 // One feather of each tilt, as it looks in this pose.
-pub view Lineup(pose: Pose) {
+pub view Lineup(pose: Pose, species: Species = :fiery) {
   <p class="lineup">
     <span>"Pose {pose}"</span>
     for tilt in all_tilts {
       <b
         class.flashing={flashes(tilt, pose)}
-        style.--hue={plumage_of(:fiery).hue_of(tilt)}
+        style.--hue={plumage_of(species).hue_of(tilt)}
         role="img"
         aria-label="Tilt {tilt} {if flashes(tilt, pose) { "flashes" } else { "is black" }}"
       >

@@ -17,6 +17,7 @@ pub fn open_game(address: Str = "/") -> BrowserTab {
   tab = open_blank_tab()
   tab.visit(address)
   tab.set_frame_rate(4)
+  if tab.is_visible("Set your first throat") { tab.click("Set your first throat") }
   tab
 }
 

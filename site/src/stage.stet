@@ -27,6 +27,11 @@ pub view Stage() {
     on.pointerup={if @pointers.lift(event) { tap(point_of(event)) }}
     on.pointercancel={@pointers.cancel(event)}
   ></canvas>
+  if game.scene.is_on_show {
+    <p class="caption">"The head follows your pointer."</p>
+  } else if game.seen_poses.size == 1 {
+    <p class="caption">"Pick a flower to turn the head."</p>
+  }
 }
 
 fn point_of(event: PointerEvent) -> Point {

@@ -3,9 +3,10 @@ import ../rules/clues { Clues }
 import ../rules/hint { Hint }
 import ../rules/patch { Feather, Row }
 import ../rules/review { Standing, clashes, standing_of }
+import ../rules/setter { set_puzzle }
 import ../rules/sheet { Sheet }
-import ../rules/species { Species }
-import ../rules/tilt { Pose }
+import ../rules/species { Bird, Species }
+import ../rules/tilt { Pose, facing_forward }
 import ./layout { Layout }
 
 // A bird that's on show is seen whole, with none of the puzzle's marks on it.
@@ -16,6 +17,17 @@ pub data Scene {
   pose: Pose,
   is_on_show: Bool,
   overlay: Overlay = Overlay {},
+}
+
+pub fn Scene.of_finished(bird: Bird) -> Scene {
+  puzzle = set_puzzle(bird)
+  Scene {
+    species: bird.species,
+    layout: Layout.of(puzzle.clues.patch),
+    sheet: Sheet.filled_with(puzzle.answer),
+    pose: facing_forward,
+    is_on_show: true,
+  }
 }
 
 // The puzzle's marks. There's a badge for each row, in the patch's order.

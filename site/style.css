@@ -25,7 +25,7 @@ html { background: #0a191c }
 /* The bird fills the window, with a column of controls beside it. */
 main {
   display: grid;
-  grid-template: "stage header" auto "stage aside" minmax(0, 1fr) / minmax(0, 1fr) 25rem;
+  grid-template: "stage header" auto "stage aside" minmax(0, 1fr) / minmax(0, 1fr) min(25rem, 50%);
   height: 100dvh;
   background: var(--background);
 }
@@ -39,7 +39,7 @@ main > header {
   padding: 1.25rem 1.5rem 0;
 }
 
-h1 { font-size: 1.45rem; font-weight: 500; font-style: italic; line-height: 1.15 }
+h1 { margin: 0; font-size: 1.45rem; font-weight: 500; font-style: italic; line-height: 1.15 }
 
 canvas {
   grid-area: stage;
@@ -79,7 +79,7 @@ aside h2 { font-size: 1.1rem; font-weight: 500 }
 /* On a phone the controls go under the bird, and the page scrolls. */
 @media (max-width: 52rem) and (orientation: portrait) {
   main {
-    grid-template: "header" auto "stage" min(140vw, 100svh - 13.5rem) "aside" auto / minmax(0, 1fr);
+    grid-template: "header" auto "stage" min(140vw, 100svh - 12rem) "aside" auto / minmax(0, 1fr);
     align-content: start;
     height: auto;
     min-height: 100dvh;

@@ -1,4 +1,4 @@
-import test_tabs
+import test_tabs { css }
 import ./player {
   chosen_tilts, drawn_feathers, first_answer, open_game, set_feather, solve_first_bird, status,
 }
@@ -38,4 +38,22 @@ test "notes don't set a feather" {
   expect chosen_tilts(tab) == ["2", "5"] and status(tab) == "0 of 7 feathers set"
   tab.click("Erase")
   expect chosen_tilts(tab) == []
+}
+
+test "on a phone, the largest throat and the buttons that set it fit on one screen" {
+  tab = open_game("/?bird=fiery&no=1")
+  (width, height) = each((390, 740), (320, 568))
+  tab.resize(width, height)
+  tools = tab.bounding_box(css(".tools"))
+  expect tools.y + tools.height <= F64(height)
+  expect not tab.overflows_horizontally(css("html"))
+    and not tab.overflows_horizontally(css("aside"))
+  set_feather(tab, 36, 3, :fiery)
+  expect drawn_feathers(tab, :fiery) == "?".repeat(36) + "*"
+}
+
+test "nothing that a player does at random breaks the page" {
+  set_time_limit(3m)
+  tab = open_game("/?bird=ruby&no=3")
+  tab.run_random_steps(60)
 }

@@ -51,5 +51,6 @@
 
 @media (max-width: 52rem) and (orientation: portrait) {
   .tilts button { height: 3.75rem }
-  .pad h2 { font-size: 0.95rem }
+  .pad h2 { margin: 0; font-size: 0.85rem }
+  .tools button { padding: 0.3rem 0 }
 }

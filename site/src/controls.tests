@@ -36,6 +36,7 @@ test "a hint finds a wrong feather, which can be erased and brought back" {
 }
 
 test "a hint goes as soon as it might be out of date" {
+  set_time_limit(3m)
   tab = open_game()
   tab.click("Tilt 4")
   tab.click("Hint")

@@ -46,6 +46,7 @@ pub live can_redo = @history.can_redo()
 
 pub live scene = if @is_welcoming { Scene { ..@showcase, pose: @pose } } else { @puzzle_scene }
 
+// The welcome gives away this bird's answer, so it's one that few players will reach.
 live showcase = Scene.of_finished(Bird { species: :fiery, number: 2027 })
 
 live puzzle_scene = Scene {

@@ -1,4 +1,5 @@
 .help { display: grid; gap: 0.7rem; margin-bottom: 1rem; line-height: 1.5 }
+.help > *, .lineup { margin: 0 }
 .help h2 { outline: none }
 .help h3 { margin-top: 0.4rem; font-size: 1rem }
 

@@ -49,7 +49,7 @@ pub view Rules() {
     <li>
       "A feather "
       <b>"flashes"</b>
-      " when the pose matches its tilt or is one step away. Otherwise it’s black. 1 and 5 aren’t neighbors."
+      " when the pose matches its tilt or is one step away. Otherwise it’s black. Steps never wrap round from 5 to 1."
     </li>
     <li>
       "Each " <b>"count"</b> " says how many feathers flash along its row, in the present pose."

@@ -20,3 +20,8 @@
   border-radius: 50% / 38% 38% 62% 62%;
   background: linear-gradient(hsl(var(--hue) 90% 25%), hsl(var(--hue) 96% 62%));
 }
+
+/* On a phone, the tilts need the place that's nearest to the bird. */
+@media (max-width: 52rem) and (orientation: portrait) {
+  .bird-name { order: 1 }
+}

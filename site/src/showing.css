@@ -1,4 +1,4 @@
-.welcome, .finished { gap: 1.25rem }
+.welcome { gap: 1.5rem; margin-block: auto; padding-bottom: 2rem }
 .finished { gap: 0.75rem; margin-block: auto; padding-bottom: 2rem; text-align: center }
 .finished h2 { outline: none; color: var(--primary-text); font: italic 500 1.75rem / 1.2 var(--font-heading) }
 .finished .lead { margin-bottom: 0.5rem; color: var(--muted-foreground) }

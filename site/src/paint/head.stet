@@ -82,7 +82,7 @@ fn draw_eye(pen: Pen, turn: F64, side: F64) {
   (base, spot) = (chin_at(turn), seen(turn, side * 0.9, -0.05))
   pen.line_cap = :round
   stroke_path(pen, Path2D("M{base.x} {base.y} L{eye.at.x} {eye.at.y}"), "rgb(8 12 14 / 0.45)", 20.0)
-  if spot.facing > 0.15 {
+  if spot.facing > 0.3 {
     fill_circle(pen, spot.at, 3.0 + 6.0 * spot.facing, "#eef3ea")
   }
 

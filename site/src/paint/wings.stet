@@ -27,7 +27,7 @@ pub fn draw_wings(pen: Pen, plumage: Plumage, motion: Motion) {
 fn draw_wing(pen: Pen, plumage: Plumage) {
   colors = [hsl(plumage.back, 45.0, 20.0), "#55566b", "#a9a6bd"]
   for place in reverse 0..8 {
-    draw_blade(pen, F64(place) * 0.075, 520.0 - F64(place) * 44.0, colors)
+    draw_blade(pen, F64(place) * 0.075, 470.0 - F64(place) * 38.0, colors)
   }
 }
 

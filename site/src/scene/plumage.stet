@@ -10,7 +10,7 @@ pub table plumage_of(species: Species) -> Plumage {
   :ruby   => Plumage { throat: [50, 28, 6, 344, 318], chin: 338, crown: 136, back: 144, breast: 80 }
   :annas  => Plumage { throat: [42, 8, 334, 304, 272], chin: 315, crown: 328, back: 132, breast: 64 }
   :costas => Plumage { throat: [330, 296, 266, 218, 184], chin: 262, crown: 274, back: 146, breast: 78 }
-  :fiery  => Plumage { throat: [350, 20, 44, 100, 186], chin: 205, crown: 222, back: 158, breast: 34 }
+  :fiery  => Plumage { throat: [344, 12, 34, 54, 136], chin: 205, crown: 222, back: 158, breast: 34 }
 }
 
 pub fn Plumage.hue_of(self, tilt: Tilt) -> F64 { @throat[tilt - 1] }

@@ -3,6 +3,7 @@ import ./player {
   chosen_tilts, click_at, click_flower, color_at, drawn_feathers, layout_of, on_canvas, open_game,
   point_to, set_feather, shows_pose, solve_first_bird, status,
 }
+import ./rules/tilt { all_poses }
 import ./scene/layout { flower_at }
 
 with test_tabs
@@ -100,4 +101,48 @@ test "a finished throat follows the pointer, and flashes by the same rule" {
   expect drawn_feathers(tab, retreat: 1.0) == ".*..*.*"
   point_to(tab, flower_at(4), retreat: 1.0)
   expect drawn_feathers(tab, retreat: 1.0) == "*.**.*."
+}
+
+// A warning is a red disc with a mark down its middle, so this looks just to one side.
+fn has_warning(tab: BrowserTab, center: Point) -> Bool {
+  color = color_at(tab, center + Point { x: 7.0 })
+  (color.r, color.g, color.b) == (216, 30, 54)
+}
+
+test "warnings are drawn between feathers that clash, and on the flowers of broken counts" {
+  tab = open_game()
+  for feather, tilt in [4, 2, 5, 3, 1, 4, 3] { set_feather(tab, feather, tilt) }
+
+  // The marks take over a second to fade in fully after the welcome.
+  wait(2s)
+  warned = all_poses.filter(pose => has_warning(tab, flower_at(pose) + Point { x: 28.0, y: -24.0 }))
+  expect warned == [1, 4]
+
+  feathers = layout_of(:bee).feathers
+  expect not has_warning(tab, feathers[4].toward(feathers[6], 0.5))
+  tab.click("Tilt 4")
+  wait(1s)
+  expect has_warning(tab, feathers[4].toward(feathers[6], 0.5))
+}
+
+// The feathers that have a bead of thread on them, on a blank throat.
+fn beaded(tab: BrowserTab) -> List<Int> {
+  wait(1s)
+  var found = List<Int>()
+  for feather, center in layout_of(:bee).feathers {
+    if color_at(tab, center).g > 180 { found.push(feather) }
+  }
+
+  found
+}
+
+test "threads run along the selected feather's rows, or just the row of a hint" {
+  tab = open_game()
+  expect beaded(tab) == [0, 1, 2, 3, 6]
+  click_at(tab, layout_of(:bee).feathers[4])
+  expect beaded(tab) == [1, 2, 3, 4, 6]
+
+  // The first rising row has no flash in pose 2, which is the first count to leave only two tilts.
+  tab.click("Hint")
+  expect beaded(tab) == [0, 2]
 }

@@ -55,3 +55,16 @@ test "a hint goes as soon as it might be out of date" {
 
   expect not tab.is_visible("Mark it")
 }
+
+test "a hint that compares two poses puts both in the notebook, and marks its whole row" {
+  tab = open_game("/?bird=bee&no=9")
+  tab.click("Hint")
+  expect tab.texts(css(".hint p")) == [
+    "From pose 1 to 2 this row goes from 0 to 2. That turn only lights tilt 3, so the row has exactly 2 of those. So the outlined feather must be tilt 3.",
+  ]
+
+  // Only poses 4 and 5 are still to be read, in each of the three rows.
+  expect shows_pose(tab, 2) and tab.count(css("[aria-label='Not read yet']")) == 6
+  tab.click("Mark it")
+  expect chosen_tilts(tab) == ["3"] and status(tab) == "2 of 7 feathers set"
+}

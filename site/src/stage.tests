@@ -146,3 +146,25 @@ test "threads run along the selected feather's rows, or just the row of a hint" 
   tab.click("Hint")
   expect beaded(tab) == [0, 2]
 }
+
+// How much of the first feather's number is white.
+fn ink_on_feather(tab: BrowserTab) -> Int {
+  wait(2s)
+  center = layout_of(:bee).feathers[0]
+  var white = 0
+  for down in -5..=5 {
+    for across in -4..=4 {
+      if color_at(tab, center + Point { x: F64(across), y: F64(down) } * 2.5).g > 128 { white += 1 }
+    }
+  }
+
+  white
+}
+
+test "a feather shows the number of its tilt, and a 1 takes less ink than a 5" {
+  tab = open_game()
+  tab.click("Tilt 1")
+  one = ink_on_feather(tab)
+  tab.click("Tilt 5")
+  expect 0 < one < ink_on_feather(tab)
+}

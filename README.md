@@ -83,4 +83,4 @@ Saved work and links name a bird by its number, so a change to the setter would 
 puzzle. A test is there to notice that.
 
 The page uses Stet's look, icons, dialog, toasts, shortcuts, data_table, gestures and undo. It leaves out
-tooltips, since its buttons have words on them, and menus, since the list of birds needs a dialog's room.
+tooltips, since every button but the help's has words on it, and menus, since the list of birds needs a dialog's room.

@@ -66,6 +66,12 @@ pub fn clashes(patch: Patch, sheet: Sheet) -> List<(Feather, Feather)> {
 }
 
 fn is_clash(patch: Patch, sheet: Sheet, a: Feather, b: Feather) -> Bool {
+  claim result
+    == (patch.are_touching(a, b)
+      and sheet.tilt_of(a) is some(one)
+      and sheet.tilt_of(b) is some(other)
+      and (one - other).abs() > 2)
+
   (some(first), some(second)) = (sheet.tilt_of(a), sheet.tilt_of(b)) else return false
   patch.are_touching(a, b) and not may_touch(first, second)
 }

@@ -32,6 +32,11 @@ pub fn Sheet.first_difference(self, other: Sheet) -> Feather? {
 
 // The tilts that the player hasn't ruled out.
 pub fn Mark.options(self) -> TiltSet {
+  claim every tilt: Tilt {
+    is_noted = @notes == no_tilt or @notes.has(tilt)
+    result.has(tilt) == (@tilt == tilt or (@tilt is none and is_noted))
+  }
+
   if @tilt is some(tilt) { return TiltSet.of([tilt]) }
   if @notes == no_tilt { any_tilt } else { @notes }
 }

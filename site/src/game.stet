@@ -26,9 +26,11 @@ pub var bird = bird_in_address()
   else Bird { species: :bee, number: 1 }
 
 pub var is_welcoming = @saved.value.last_opened is none
-var is_led = false
 pub var pose: Pose = facing_forward
 pub var selected: Feather = 0
+
+// Whether the player has turned the head since the sheet last changed.
+var is_led = false
 
 // While this is on, choosing a tilt only makes a note of it.
 pub var is_noting = false
@@ -58,6 +60,7 @@ live puzzle_scene = Scene {
   overlay: Overlay.of(@puzzle.clues, @sheet, @pose, @selected).citing(@hint),
 }
 
+// A returning player's bird goes into the address at once.
 task name_the_bird {
   if not @is_welcoming { open(@bird) }
 }

@@ -2,7 +2,7 @@
 import router
 import storage
 import extra/undo
-import ./journal { Entry, Journal }
+import ./journal { Entry, Journal, read_journal }
 import ./rules/hint { Hint, hint_for }
 import ./rules/patch { Feather }
 import ./rules/review
@@ -19,13 +19,14 @@ var history = undo.History<Sheet>.new()
 pub var hint: Hint? = none
 
 // Undo or an old hint would erase what another tab has just done.
-live saved = storage.slot("feathers", Journal {}, on.outside_change: forget_past())
+live saved =
+  storage.slot("feathers", Journal {}, from_text: read_journal, on.outside_change: forget_past())
 
 pub var bird = bird_in_address()
   else @saved.value.last_opened
   else Bird { species: :bee, number: 1 }
 
-pub var is_welcoming = @saved.value.last_opened is none
+pub var is_welcoming = @saved.value == Journal {}
 pub var pose: Pose = facing_forward
 pub var selected: Feather = 0
 

@@ -1,4 +1,4 @@
-import test_tabs { css, wait }
+import test_tabs { css, open_blank_tab, wait }
 import ./player {
   chosen_tilts, drawn_feathers, open_game, set_feather, shows_pose, solve_first_bird, status,
 }
@@ -109,4 +109,25 @@ test "a saved sheet of the wrong size is set aside" {
   )
   set_feather(tab, 6, 2)
   expect status(tab) == "1 of 7 feathers set"
+}
+
+const short_entry = `{"bird":{"species":"bee","number":1},"sheet":{"marks":[{"tilt":4}]}}`
+
+const good_entry =
+  `{"bird":{"species":"bee","number":2},"sheet":{"marks":[{"tilt":4},{},{},{},{},{},{}]}}`
+
+test "a saved sheet of the wrong size doesn't cost the work on another bird" {
+  opening = each("", `"last_opened":{"species":"bee","number":1},`)
+  damaged = "\{{opening}\"entries\":[{short_entry},{good_entry}]}"
+  tab = open_blank_tab()
+  tab.store(:local, "feathers", damaged)
+  tab.visit("/")
+  tab.set_frame_rate(4)
+  expect not tab.is_visible("Set your first throat") and status(tab) == "0 of 7 feathers set"
+
+  // The good entry outlasts a save, and the damaged one can still be recovered by hand.
+  set_feather(tab, 6, 2)
+  tab.visit("/?bird=bee&no=2")
+  expect drawn_feathers(tab) == "*??????" and chosen_tilts(tab) == ["4"]
+  expect tab.stored(:local, "feathers.replaced") == damaged
 }

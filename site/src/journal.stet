@@ -1,5 +1,5 @@
 // What's saved in the browser: the player's work on each bird, and the one that they last opened.
-import json { Json }
+import json { Json, RawJson }
 import ./rules/sheet { Sheet }
 import ./rules/species { Bird, Species, feather_count }
 import ./rules/tilt { Pose, facing_forward }
@@ -13,6 +13,26 @@ pub data Entry is Json {
 } where sheet.marks.size == feather_count(bird.species)
 
 pub data Journal is Json { last_opened: Bird? = none, entries: List<Entry> = [] }
+
+// A saved journal whose parts haven't been read yet.
+data Unread is Json { last_opened: RawJson? = none, entries: List<RawJson> = [] }
+
+pub fn read_journal(text: Str) -> Journal? {
+  if json.try_decode<Journal>(text) is some(whole) { whole } else { salvage(text) }
+}
+
+// Reads each part by itself, so that a damaged one doesn't cost the player the others.
+fn salvage(text: Str) -> Journal? {
+  unread = try json.try_decode<Unread>(text)
+  Journal {
+    last_opened: if unread.last_opened is some(bird) {
+      json.try_decode<Bird>(bird.text())
+    } else {
+      none
+    },
+    entries: unread.entries.filter_map(entry => json.try_decode<Entry>(entry.text())),
+  }
+}
 
 pub fn Journal.entry_for(self, bird: Bird) -> Entry {
   @entries.first_where(entry => entry.bird == bird)

@@ -1,3 +1,5 @@
+import ./rules/sheet { Mark }
+
 fn finished(species: Species, number: Int) -> Entry {
   Entry { ..Journal {}.entry_for(Bird { species, number }), was_finished: true }
 }
@@ -9,4 +11,49 @@ test "the next bird is the first of its species that isn't finished" {
   journal.put(finished(:bee, 3))
   expect journal.first_unfinished(:ruby).number == 3 and journal.finished_count(:ruby) == 3
   expect journal.first_unfinished(:bee).number == 1 and journal.finished_count(:bee) == 1
+}
+
+test "a journal reads back as it was saved" (
+  last_opened: Bird?,
+  work: List<(Bird, Mark, List<Pose>, Bool)>,
+) {
+  var journal = Journal { last_opened }
+  for (bird, mark, seen_poses, was_finished) in work {
+    sheet = Sheet { marks: List.filled(feather_count(bird.species), mark) }
+    journal.put(Entry { bird, sheet, seen_poses, was_finished })
+  }
+
+  expect read_journal(json.encode(journal)) == journal
+}
+
+test "a damaged entry is left out, and those on either side of it are kept" {
+  (before, after) = (finished(:ruby, 1), finished(:bee, 3))
+  whole = json.encode(finished(:bee, 2))
+  damaged = each(
+    whole.replace("bee", "ruby"),
+    whole.replace("bee", "dodo"),
+    whole.replace(`"number":2`, `"number":0`),
+    whole.replace(`{"notes"`, `{"tilt":6,"notes"`),
+    whole.replace(`"bits":0`, `"bits":32`),
+    whole.replace("[3]", "[0]"),
+    "null",
+  )
+
+  entries = [json.encode(before), damaged, json.encode(after)].join(",")
+  expect read_journal("\{\"last_opened\":{json.encode(after.bird)},\"entries\":[{entries}]}")
+    == Journal { last_opened: after.bird, entries: [before, after] }
+}
+
+test "a last bird that makes no sense doesn't cost any work" {
+  journal = Journal {
+    last_opened: Bird { species: :ruby, number: 1 },
+    entries: [finished(:bee, 1)],
+  }
+
+  expect read_journal(json.encode(journal).replace("ruby", "dodo"))
+    == Journal { entries: journal.entries }
+}
+
+test "text that isn't a journal at all is unreadable" {
+  expect read_journal(each("", "[]", `{"entries":7}`, `{"entries":[`)) is none
 }

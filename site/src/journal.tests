@@ -1,4 +1,6 @@
 import ./rules/sheet { Mark }
+import ./rules/tilt { all_tilts }
+import ./rules/tilt_set { TiltSet }
 
 fn finished(species: Species, number: Int) -> Entry {
   Entry { ..Journal {}.entry_for(Bird { species, number }), was_finished: true }
@@ -56,4 +58,21 @@ test "a last bird that makes no sense doesn't cost any work" {
 
 test "text that isn't a journal at all is unreadable" {
   expect read_journal(each("", "[]", `{"entries":7}`, `{"entries":[`)) is none
+}
+
+test "text that an earlier version saved keeps its meaning" {
+  notes = [1, 2, 4, 8, 16].map(bits => json.fill(`{"notes":{"bits":?}}`, bits)).join(",")
+  saved = `{"last_opened":{"species":"costas","number":8},"entries":[{`
+    + `"bird":{"species":"bee","number":2},"seen_poses":[3,1],"was_finished":true,`
+    + `"sheet":{"marks":[`
+    + notes
+    + `,{"tilt":4,"notes":{"bits":9}},{"notes":{"bits":0}}]}}]}`
+
+  marks = all_tilts.map(tilt => Mark { notes: TiltSet.of([tilt]) })
+    + [Mark { tilt: 4, notes: TiltSet.of([1, 4]) }, Mark {}]
+
+  bird = Bird { species: :bee, number: 2 }
+  entry = Entry { bird, sheet: Sheet { marks }, seen_poses: [3, 1], was_finished: true }
+  expect read_journal(saved)
+    == Journal { last_opened: Bird { species: :costas, number: 8 }, entries: [entry] }
 }

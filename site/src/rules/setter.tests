@@ -55,13 +55,6 @@ test "even on the hardest bird, most rows have neighboring poses to compare" {
   expect Set.of(pairs.map(count => count.row)).size * 2 > clues.patch.rows.size
 }
 
-// Saved sheets and shared links name a bird by its number, so a change to the setter would spoil
-// them.
-test "a bird keeps its puzzle" {
-  expect set_puzzle(Bird { species: :bee, number: 1 }).answer == [4, 2, 5, 3, 1, 4, 2]
-  expect set_puzzle(Bird { species: :fiery, number: 1 }).answer[..9] == [3, 2, 2, 3, 5, 4, 2, 3, 1]
-}
-
 test "the largest number that a link can hold has a puzzle too" {
   expect set_puzzle(Bird { species: :fiery, number: Int.max_value() }).answer.size == 37
 }

@@ -68,3 +68,12 @@ test "a hint that compares two poses puts both in the notebook, and marks its wh
   tab.click("Mark it")
   expect chosen_tilts(tab) == ["3"] and status(tab) == "2 of 7 feathers set"
 }
+
+test "the tilt buttons flash in their own pose and the ones beside it, with no wrapping round" {
+  tab = open_game()
+  if each(false, true) { tab.click("Notes") }
+  for place, flashing in ["12", "123", "234", "345", "45"] {
+    tab.click("Pose {place + 1}")
+    expect tab.texts(css(".tilts .flashing")).join("") == flashing
+  }
+}

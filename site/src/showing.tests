@@ -58,3 +58,13 @@ test "a finished bird stays finished, until it's started over" {
   tab.click("Choose a bird")
   expect tab.texts(css(".choice .badge")) == ["1 finished"]
 }
+
+test "the lineup flashes by the rule in every pose, and says so to a screen reader" {
+  tab = open_tab("/")
+  tab.set_frame_rate(4)
+  for place, flashing in ["12", "123", "234", "345", "45"] {
+    point_to(tab, flower_at(place + 1), retreat: 1.0)
+    expect tab.texts(css(".lineup .flashing")).join("") == flashing
+    expect tab.texts(css(".lineup [aria-label$='flashes']")).join("") == flashing
+  }
+}

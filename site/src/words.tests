@@ -1,5 +1,5 @@
 import ./rules/sheet { Mark }
-import ./rules/tilt { Tilt }
+import ./rules/tilt { Tilt, all_poses }
 import ./rules/tilt_set { TiltSet }
 
 fn explain(fact: Fact, left: [Tilt]) -> Text {
@@ -33,4 +33,13 @@ test "a turn's hint says which tilts it lights and darkens" {
 
 test "a neighbor's hint gives its tilts" {
   expect explain(:touch(0, 1), [3, 4]).starts_with("The dashed feather is tilt 1 or 2,")
+}
+
+test "a screen reader hears that a feather flashes in its own pose and the ones beside it" {
+  (tilt, poses) = each((1, "12"), (2, "123"), (3, "234"), (4, "345"), (5, "45"))
+  for pose in all_poses {
+    look = if poses.contains("{pose}") { "flashing" } else { "black" }
+    expect description(Patch([2, 3, 2]), 4, Mark { tilt }, pose)
+      == "Line 2, feather 3: tilt {tilt}, {look}"
+  }
 }

@@ -23,7 +23,16 @@ pub fn may_touch(a: Tilt, b: Tilt) -> Bool {
   (a - b).abs() <= 2
 }
 
-pub fn tilts_flashing_in(pose: Pose) -> List<Tilt> { all_tilts.filter(tilt => flashes(tilt, pose)) }
+pub fn tilts_flashing_in(pose: Pose) -> List<Tilt> {
+  claim every tilt: Tilt { result.has(tilt) == (pose - 1 <= tilt <= pose + 1) }
+
+  all_tilts.filter(tilt => flashes(tilt, pose))
+}
 
 // The head stops at either end, and doesn't wrap around.
-pub fn turned(pose: Pose, steps: i8) -> Pose { (pose + steps).clamp(1, 5) }
+pub fn turned(pose: Pose, steps: i8) -> Pose {
+  spec wanted = pose + steps
+  claim result == if wanted < 1 { 1 } else if wanted > 5 { 5 } else { wanted }
+
+  (pose + steps).clamp(1, 5)
+}

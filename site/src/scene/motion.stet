@@ -13,6 +13,13 @@ pub data Vane { glow: F64, lean: F64 }
 pub data Motion { turn: F64, show: F64, vanes: List<Vane>, time: F64 = 0.0 }
 
 pub fn Motion.at_rest(scene: Scene) -> Motion {
+  // A feather comes to rest fully lit if the rule says that it flashes, and otherwise black.
+  claim result.vanes.size == scene.sheet.marks.size
+  claim every feather, mark in scene.sheet.marks {
+    is_lit = mark.tilt is some(tilt) and scene.pose - 1 <= tilt <= scene.pose + 1
+    identical(result.vanes[feather].glow, if is_lit { 1.0 } else { 0.0 })
+  }
+
   Motion {
     turn: F64(scene.pose - 3),
     show: if scene.is_on_show { 1.0 } else { 0.0 },

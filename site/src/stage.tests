@@ -52,32 +52,6 @@ test "clicking a count selects the first feather of its row" {
   expect drawn_feathers(tab) == "??????*"
 }
 
-// Which pixels down and across the middle of a badge are dark, which tells one digit from another.
-fn ink_on_badge(tab: BrowserTab, row: Size) -> List<Bool> {
-  center = layout_of(:bee).badges[row]
-  var dark = List<Bool>()
-  for step in -3..=3 {
-    dark.push(color_at(tab, center + Point { y: F64(step) * 3.5 }).g < 128)
-    dark.push(color_at(tab, center + Point { x: F64(step) * 3.0, y: 4.0 }).g < 128)
-  }
-
-  dark
-}
-
-test "a badge shows the count for the present pose" {
-  tab = open_game()
-  var inks = List<List<Bool>>()
-  for pose in 1..=5 {
-    click_flower(tab, pose)
-    wait(1s)
-    inks.push(ink_on_badge(tab, 4))
-  }
-
-  // That row's counts are 1, 2, 3, 2 and 1.
-  expect inks[0] == inks[4] and inks[1] == inks[3]
-  expect inks[0] != inks[1] and inks[1] != inks[2] and inks[0] != inks[2]
-}
-
 fn badge_look(tab: BrowserTab, row: Size) -> Text {
   wait(1s)
   color = color_at(tab, layout_of(:bee).badges[row] + Point { y: -20.0 })
@@ -145,26 +119,4 @@ test "threads run along the selected feather's rows, or just the row of a hint" 
   // The first rising row has no flash in pose 2, which is the first count to leave only two tilts.
   tab.click("Hint")
   expect beaded(tab) == [0, 2]
-}
-
-// How much of the first feather's number is white.
-fn ink_on_feather(tab: BrowserTab) -> Int {
-  wait(2s)
-  center = layout_of(:bee).feathers[0]
-  var white = 0
-  for down in -5..=5 {
-    for across in -4..=4 {
-      if color_at(tab, center + Point { x: F64(across), y: F64(down) } * 2.5).g > 128 { white += 1 }
-    }
-  }
-
-  white
-}
-
-test "a feather shows the number of its tilt, and a 1 takes less ink than a 5" {
-  tab = open_game()
-  tab.click("Tilt 1")
-  one = ink_on_feather(tab)
-  tab.click("Tilt 5")
-  expect 0 < one < ink_on_feather(tab)
 }

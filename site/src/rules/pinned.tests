@@ -9,7 +9,7 @@ import ./species { Bird, Species }
 import ./tilt { all_poses }
 
 // The first bird of each species, with a word for each tier.
-pub table first_answer_of(species: Species) -> Str {
+table first_answer_of(species: Species) -> Str {
   :bee    => "42 531 42"
   :ruby   => "554 4344 322 11"
   :annas  => "134 1122 33334 4455 344"
@@ -37,7 +37,7 @@ fn answer_text(puzzle: Puzzle) -> Text {
   text
 }
 
-pub fn counts_text(clues: Clues) -> Text {
+fn counts_text(clues: Clues) -> Text {
   words = all_poses.map(pose => {
     var word = ""
     for row in 0..clues.patch.rows.size {

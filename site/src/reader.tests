@@ -89,8 +89,8 @@ fn mismatch(ink: [(Int, Int)], digit: Int) -> Int {
 }
 
 table ink_in(cell: u8) -> F64 {
-  '#' => 1.0
-  '+' => 0.5
+  '#'  => 1.0
+  '+'  => 0.5
   else => 0.0
 }
 

@@ -1,4 +1,8 @@
 // The shape of a throat: where its feathers are, which of them touch, and the rows that they form.
+import ./shape {
+  are_apart, are_in_reading_order, has_row, is_on_throat, is_start, is_whole_line, leads_to,
+  lines_that_meet_start_together, starts_reach_all,
+}
 
 // Feathers are numbered from 0, in reading order.
 pub type Feather = Size
@@ -8,6 +12,11 @@ pub type Feather = Size
 pub data Spot { tier: i32, column: i32 }
 
 pub fn Spot.touches(self, other: Spot) -> Bool {
+  // A feather touches the next one either way along each of its rows, and no others.
+  claim result == any direction: Direction {
+    leads_to(self, direction, other) or leads_to(other, direction, self)
+  }
+
   down = (Int(@tier) - other.tier).abs()
   across = (Int(@column) - other.column).abs()
   (down, across) is (0, 2) | (1, 1)
@@ -35,32 +44,127 @@ pub type Patch { pub readonly spots: List<Spot>, pub readonly rows: List<Row> }
   claim every row in @rows {
     every feather in row.feathers { feather < @spots.size }
   }
+  claim are_in_reading_order(@spots)
+  claim every row in @rows { is_whole_line(@spots, row) }
+  // Each feather is in one row of each direction, and no more.
+  claim every feather in 0..@spots.size {
+    every direction: Direction { has_row(@rows, feather, direction) }
+  }
+  claim are_apart(@rows)
 
 // `widths` has the number of feathers in each tier, from the top. Each differs from the next by
 // one.
 pub fn Patch.new(widths: [u8]) -> Patch {
+  claim every spot: Spot { result.spots.has(spot) == is_on_throat(widths, spot) }
+
+  spots = spots_of(widths)
+  Patch { spots, rows: rows_of(spots) }
+}
+
+fn spots_of(widths: [u8]) -> List<Spot> {
+  claim every spot: Spot { result.has(spot) == is_on_throat(widths, spot) }
+  claim are_in_reading_order(result)
+
   var spots = List<Spot>()
   for tier, width in widths {
+    invariant are_in_reading_order(spots)
+    invariant every spot: Spot {
+      spots.has(spot) == (is_on_throat(widths, spot) and spot.tier < tier)
+    }
+
     for place in 0..i32(width) {
+      invariant are_in_reading_order(spots)
+      invariant every spot: Spot {
+        spots.has(spot)
+          == (is_on_throat(widths, spot)
+            and (spot.tier < tier or (spot.tier == tier and spot.column < 2 * place - width + 1)))
+      }
+
       spots.push(Spot { tier: i32(tier), column: 2 * place - i32(width) + 1 })
     }
   }
 
-  var rows = List<Row>()
-  for direction in Direction.all {
-    for spot in spots {
-      if not spots.has(spot.stepped(direction, -1)) { rows.push(row_from(spots, spot, direction)) }
-    }
+  spots
+}
+
+fn rows_of(spots: [Spot]) -> List<Row> {
+  proved require are_in_reading_order(spots)
+  claim every row in result { is_whole_line(spots, row) }
+  claim every feather in 0..spots.size {
+    every direction: Direction { has_row(result, feather, direction) }
   }
 
-  Patch { spots, rows }
+  claim are_apart(result)
+
+  var rows = List<Row>()
+  for done, direction in Direction.all {
+    invariant every row in rows { Int(row.direction) < done }
+    invariant are_apart(rows)
+    invariant every feather in 0..spots.size {
+      every earlier: Direction {
+        if Int(earlier) < done { has_row(rows, feather, earlier) }
+      }
+    }
+
+    rows.append(rows_along(spots, direction))
+  }
+
+  rows
+}
+
+fn rows_along(spots: [Spot], direction: Direction) -> List<Row> {
+  proved require are_in_reading_order(spots)
+  claim every row in result { row.direction == direction and is_whole_line(spots, row) }
+  claim every feather in 0..spots.size { has_row(result, feather, direction) }
+  claim are_apart(result)
+
+  var rows = List<Row>()
+  for done, spot in spots {
+    invariant every row in rows {
+      row.direction == direction and is_whole_line(spots, row) and row.feathers[0] < done
+    }
+
+    invariant every feather in 0..done {
+      if is_start(spots, spots[feather], direction) { has_row(rows, feather, direction) }
+    }
+
+    invariant are_apart(rows)
+
+    if spots.has(spot.stepped(direction, -1)) { continue }
+    row = row_from(spots, spot, direction)
+    prove every other in rows {
+      every feather in other.feathers { not row.feathers.has(feather) }
+    } by {
+      lines_that_meet_start_together(spots, other, row, feather)
+    }
+
+    rows.push(row)
+  }
+
+  prove every feather in 0..spots.size { has_row(rows, feather, direction) } by {
+    starts_reach_all(spots, rows, direction, feather)
+  }
+
+  rows
 }
 
 fn row_from(spots: [Spot], start: Spot, direction: Direction) -> Row {
-  claim every feather in result.feathers { feather < spots.size }
+  proved require spots.has(start) and is_start(spots, start, direction)
+  claim result.direction == direction and is_whole_line(spots, result)
+  claim spots[result.feathers[0]] == start
 
   var feathers = List<Feather>(), spot = start
   while spots.find(spot) is some(feather) {
+    invariant every i in 1..feathers.size {
+      leads_to(spots[feathers[i - 1]], direction, spots[feathers[i]])
+    }
+
+    invariant if feathers.is_empty() {
+      spot == start
+    } else {
+      spots[feathers[0]] == start and leads_to(spots[feathers[feathers.size - 1]], direction, spot)
+    }
+
     feathers.push(feather)
     spot = spot.stepped(direction, 1)
   }
@@ -71,10 +175,17 @@ fn row_from(spots: [Spot], start: Spot, direction: Direction) -> Row {
 pub fn Patch.size(self) -> Size { @spots.size }
 
 pub fn Patch.are_touching(self, a: Feather, b: Feather) -> Bool {
+  claim result
+    == (@spots.get(a) is some(here) and @spots.get(b) is some(there) and any direction: Direction {
+      leads_to(here, direction, there) or leads_to(there, direction, here)
+    })
+
   a < @spots.size and b < @spots.size and @spots[a].touches(@spots[b])
 }
 
 pub fn Patch.neighbors(self, feather: Feather) -> List<Feather> {
+  claim every other: Feather { result.has(other) == @are_touching(feather, other) }
+
   var found = List<Feather>()
   for other in 0..@size() {
     if @are_touching(feather, other) { found.push(other) }
@@ -85,6 +196,10 @@ pub fn Patch.neighbors(self, feather: Feather) -> List<Feather> {
 
 // The positions in `rows` of the three rows that a feather is in.
 pub fn Patch.rows_through(self, feather: Feather) -> List<Size> {
+  claim every position: Size {
+    result.has(position) == (@rows.get(position) is some(row) and row.feathers.has(feather))
+  }
+
   var found = List<Size>()
   for position, row in @rows {
     if row.feathers.has(feather) { found.push(position) }

@@ -35,3 +35,17 @@ test "looking at a flower gives its pose" {
   expect all_poses.map(pose => pose_facing(flower_at(pose).x)) == all_poses
   expect pose_facing(-9000.0) == 1 and pose_facing(9000.0) == 5
 }
+
+test "each badge points along its own row, and along no other" {
+  patch = Patch(tiers_of(each(Species.all)))
+  layout = Layout.of(patch)
+  for position, badge in layout.badges {
+    row = patch.rows[position].feathers
+    first = layout.feathers[row[0]]
+    expect (first - badge).length() < layout.pitch * 1.25
+
+    // Going on the way that the badge points leads to the row's second feather.
+    ahead = badge.toward(first, 2.0)
+    expect layout.feathers.min_by(center => (center - ahead).length()) == layout.feathers[row[1]]
+  }
+}

@@ -43,6 +43,9 @@ pub fn Journal.put(edit self, entry: Entry) {
   // Work on one bird never costs the player their work on another.
   claim every other in old @entries { other.bird == entry.bird or @entries.has(other) }
   claim @entry_for(entry.bird) == entry
+  claim every bird: Bird {
+    bird == entry.bird or @entry_for(bird) == (old self).entry_for(bird)
+  }
 
   @entries.retain(other => other.bird != entry.bird)
   @entries.push(entry)

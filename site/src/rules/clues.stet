@@ -46,11 +46,21 @@ fn count_flashes(feathers: [Feather], tilts: [Tilt], pose: Pose) -> Size {
 }
 
 pub fn Clues.without(self, hidden: Count) -> Clues {
+  claim result.patch == @patch
+  claim every count: Count {
+    result.counts.has(count) == (@counts.has(count) and count != hidden)
+  }
+
   Clues { patch: @patch, counts: @counts.filter(count => count != hidden) }
 }
 
 // This is none if that count is hidden.
 pub fn Clues.count_at(self, row: Size, pose: Pose) -> Count? {
+  claim (result is none) == every count in @counts { count.row != row or count.pose != pose }
+  claim if result is some(count) {
+    @counts.has(count) and count.row == row and count.pose == pose
+  }
+
   @counts.first_where(count => count.row == row and count.pose == pose)
 }
 

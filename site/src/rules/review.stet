@@ -1,6 +1,6 @@
 // Compares a sheet with the visible clues. None of this looks at the answer, so it gives nothing
 // away.
-import ./clues { Clues, Count, solves }
+import ./clues { Clues, Count, agrees, solves }
 import ./patch { Feather, Patch }
 import ./puzzle { Puzzle }
 import ./sheet { Sheet }
@@ -16,6 +16,16 @@ pub spec fn is_part_of(sheet: Sheet, tilts: [Tilt]) -> Bool {
   }
 }
 
+// Too many of the row's feathers flash in the count's pose, or too many are black.
+spec fn is_broken(count: Count, clues: Clues, sheet: Sheet) -> Bool {
+  row = clues.patch.rows.get(count.row)?.feathers else return false
+  flashing =
+    row.count(feather => sheet.tilt_of(feather) is some(tilt) and (tilt - count.pose).abs() <= 1)
+  black =
+    row.count(feather => sheet.tilt_of(feather) is some(tilt) and (tilt - count.pose).abs() > 1)
+  flashing > count.flashing or black > row.size - count.flashing
+}
+
 pub fn lit_along(count: Count, clues: Clues, sheet: Sheet) -> Size {
   clues.feathers_in(count).count(feather => {
     sheet.tilt_of(feather) is some(tilt) and flashes(tilt, count.pose)
@@ -29,6 +39,13 @@ pub fn standing_of(count: Count, clues: Clues, sheet: Sheet) -> Standing {
       result != :broken
     }
   }
+
+  claim (result == :broken) == is_broken(count, clues, sheet)
+  claim (result == :met)
+    == (not is_broken(count, clues, sheet)
+      and every feather in clues.patch.rows[count.row].feathers {
+        sheet.tilt_of(feather) is not none
+      })
 
   lit = lit_along(count, clues, sheet)
   unset = clues.feathers_in(count).count(feather => sheet.tilt_of(feather) is none)
@@ -87,7 +104,29 @@ pub fn is_finished(puzzle: Puzzle, sheet: Sheet) -> Bool {
 }
 
 pub fn broken_poses(clues: Clues, sheet: Sheet) -> List<Pose> {
+  claim every pose: Pose {
+    result.has(pose)
+      == any count in clues.counts { count.pose == pose and is_broken(count, clues, sheet) }
+  }
+
   all_poses.filter(pose => {
     clues.counts.any(count => count.pose == pose and standing_of(count, clues, sheet) == :broken)
   })
+}
+
+// A player who has set every feather is never left wondering why the throat isn't finished.
+pub proof fn full_sheet_is_finished_or_warned(puzzle: Puzzle, sheet: Sheet, tilts: [Tilt]) {
+  require sheet.marks.size == tilts.size == puzzle.answer.size
+  require every feather, tilt in tilts { sheet.tilt_of(feather) == tilt }
+  claim if broken_poses(puzzle.clues, sheet) returns poses {
+    if clashes(puzzle.clues.patch, sheet) returns pairs {
+      is_finished(puzzle, sheet) == (poses.is_empty() and pairs.is_empty())
+    }
+  }
+
+  prove every count in puzzle.clues.counts {
+    is_broken(count, puzzle.clues, sheet) != agrees(tilts, puzzle.clues.patch, count)
+  }
+
+  prove is_finished(puzzle, sheet) == solves(tilts, puzzle.clues)
 }

@@ -1,5 +1,5 @@
 // All that the picture has to show, as a plain value.
-import ../rules/clues { Clues }
+import ../rules/clues { Clues, Count }
 import ../rules/hint { Hint }
 import ../rules/patch { Feather, Row }
 import ../rules/review { Standing, clashes, standing_of }
@@ -44,6 +44,9 @@ pub data Overlay {
 pub data Badge { row: Row, flashing: Size?, standing: Standing }
 
 pub fn Overlay.of(clues: Clues, sheet: Sheet, pose: Pose, selected: Feather) -> Overlay {
+  claim result.badges.size == clues.patch.rows.size
+  claim every row, badge in result.badges { badge == Badge.of(clues, sheet, row, pose) }
+
   Overlay {
     badges: List.filled_by(clues.patch.rows.size, row => Badge.of(clues, sheet, row, pose)),
     selected,
@@ -55,6 +58,12 @@ pub fn Overlay.of(clues: Clues, sheet: Sheet, pose: Pose, selected: Feather) -> 
 
 // A hint's step shows only the row or the neighbor that it reasons from.
 pub fn Overlay.citing(take self, hint: Hint?) -> Overlay {
+  claim identical(result, Overlay {
+    ..old self,
+    traced_rows: result.traced_rows,
+    dashed: result.dashed,
+  })
+
   some(:step(fact, _)) = hint else return self
   match fact {
     :count(count) | :turn(_, count) => Overlay { ..self, traced_rows: [count.row] }
@@ -63,6 +72,15 @@ pub fn Overlay.citing(take self, hint: Hint?) -> Overlay {
 }
 
 pub fn Badge.of(clues: Clues, sheet: Sheet, row: Size, pose: Pose) -> Badge {
+  // A badge has a number just if its count is visible, and that number is the count.
+  claim result.row == clues.patch.rows[row]
+  claim (result.flashing is none)
+    == every count in clues.counts { count.row != row or count.pose != pose }
+  claim if result.flashing is some(flashing) {
+    count = Count { row, pose, flashing }
+    clues.counts.has(count) and result.standing == standing_of(count, clues, sheet)
+  }
+
   count = clues.count_at(row, pose)
   Badge {
     row: clues.patch.rows[row],

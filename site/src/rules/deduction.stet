@@ -2,7 +2,7 @@
 // take their steps from here, and no step ever rules out a tilt that's part of a solution.
 import ./clues { Clues, Count, solves }
 import ./patch { Feather }
-import ./tally { Finding, Tally, allows }
+import ./tally { Finding, Tally, allows, are_within }
 import ./tilt { Tilt, may_touch }
 import ./tilt_set { TiltSet }
 
@@ -16,25 +16,98 @@ pub spec fn follows(fact: Fact, clues: Clues) -> Bool {
   match fact {
     :touch(feather, neighbor) => clues.patch.are_touching(feather, neighbor)
     :count(count) => clues.counts.has(count)
-    :turn(from, to) => clues.counts.has(from) and clues.counts.has(to) and from.row == to.row
+    :turn(from, to) => clues.counts.has(from)
+      and clues.counts.has(to)
+      and to.row == from.row
+      and to.pose == from.pose + 1
+  }
+}
+
+// One step, from this fact and what's known so far, shows that the feather can't have this tilt.
+pub spec fn rules_out(
+  fact: Fact,
+  clues: Clues,
+  options: [TiltSet],
+  feather: Feather,
+  tilt: Tilt,
+) -> Bool {
+  match fact {
+    :touch(narrowed, neighbor) => feather == narrowed
+      and options.get(neighbor) is some(others)
+      and every other: Tilt { not others.has(other) or (tilt - other).abs() > 2 }
+    :count(count) => clues.patch.rows.get(count.row) is some(row)
+      and Tally.of_count(count).rules_out(row.feathers, options, feather, tilt)
+    :turn(from, to) => clues.patch.rows.get(to.row) is some(row)
+      and Tally.of_turn(from, to).rules_out(row.feathers, options, feather, tilt)
+  }
+}
+
+pub spec fn is_spent(fact: Fact, clues: Clues, options: [TiltSet]) -> Bool {
+  every feather, tilts in options {
+    every tilt: Tilt {
+      not (tilts.has(tilt) and rules_out(fact, clues, options, feather, tilt))
+    }
+  }
+}
+
+// No step rules out anything more.
+pub spec fn is_stuck(clues: Clues, options: [TiltSet]) -> Bool {
+  every fact: Fact {
+    if follows(fact, clues) { is_spent(fact, clues, options) }
+  }
+}
+
+// So the order of the steps doesn't matter: one that's put off can still be taken later.
+pub proof fn rules_out_more(
+  fact: Fact,
+  clues: Clues,
+  narrow: [TiltSet],
+  wide: [TiltSet],
+  feather: Feather,
+  tilt: Tilt,
+) {
+  require are_within(narrow, wide) and rules_out(fact, clues, wide, feather, tilt)
+  claim rules_out(fact, clues, narrow, feather, tilt)
+
+  match fact {
+    :touch(_, _) => {}
+    :count(count) => Tally.of_count(count)
+      .rules_out_more(clues.patch.rows[count.row].feathers, narrow, wide, feather, tilt)
+    :turn(from, to) => Tally.of_turn(from, to)
+      .rules_out_more(clues.patch.rows[to.row].feathers, narrow, wide, feather, tilt)
   }
 }
 
 pub fn facts_of(clues: Clues) -> List<Fact> {
-  claim every fact in result { follows(fact, clues) }
+  claim every fact: Fact { result.has(fact) == follows(fact, clues) }
 
-  var facts = List<Fact>()
-  for count in clues.counts { facts.push(:count(count)) }
-  for from in clues.counts {
-    for to in clues.counts {
-      if to.row == from.row and to.pose == from.pose + 1 { facts.push(:turn(from, to)) }
-    }
+  clues.counts.map(count => Fact.count(count)) + turns_of(clues) + touches_of(clues)
+}
+
+fn turns_of(clues: Clues) -> List<Fact> {
+  claim every fact: Fact {
+    result.has(fact) == (fact is :turn(_, _) and follows(fact, clues))
   }
 
+  clues.counts.flat_map(from => {
+    clues.counts
+      .filter(to => to.row == from.row and to.pose == from.pose + 1)
+      .map(to => Fact.turn(from, to))
+  })
+}
+
+fn touches_of(clues: Clues) -> List<Fact> {
+  claim every fact: Fact {
+    result.has(fact) == (fact is :touch(_, _) and follows(fact, clues))
+  }
+
+  var facts = List<Fact>()
   for feather in 0..clues.patch.size() {
-    for neighbor in 0..clues.patch.size() {
-      if clues.patch.are_touching(feather, neighbor) { facts.push(:touch(feather, neighbor)) }
+    invariant every fact: Fact {
+      facts.has(fact) == (fact is :touch(done, _) and done < feather and follows(fact, clues))
     }
+
+    facts.append(clues.patch.neighbors(feather).map(neighbor => Fact.touch(feather, neighbor)))
   }
 
   facts
@@ -50,12 +123,37 @@ pub fn findings(fact: Fact, clues: Clues, options: [TiltSet]) -> List<Finding> {
     }
   }
 
+  // It finds all that the fact rules out, and nothing else.
+  claim result.is_empty() == is_spent(fact, clues, options)
+  claim every found in result { found.left != options[found.feather] }
+  claim every found in result {
+    every tilt: Tilt {
+      found.left.has(tilt)
+        == (options[found.feather].has(tilt)
+          and not rules_out(fact, clues, options, found.feather, tilt))
+    }
+  }
+
   match fact {
     :touch(feather, neighbor) => {
       left = options[feather].filter(tilt => options[neighbor].any(other => may_touch(tilt, other)))
       if left == options[feather] { [] } else { [Finding { feather, left }] }
     }
-    :count(count) => Tally.of_count(count).findings(clues.feathers_in(count), options)
-    :turn(from, to) => Tally.of_turn(from, to).findings(clues.feathers_in(to), options)
+    :count(count) => {
+      (tally, row) = (Tally.of_count(count), clues.feathers_in(count))
+      prove every tilts: List<Tilt> {
+        if solves(tilts, clues) { tally.is_met(row, tilts) }
+      }
+
+      tally.findings(row, options)
+    }
+    :turn(from, to) => {
+      (tally, row) = (Tally.of_turn(from, to), clues.feathers_in(to))
+      prove every tilts: List<Tilt> {
+        if solves(tilts, clues) { tally.is_met(row, tilts) }
+      }
+
+      tally.findings(row, options)
+    }
   }
 }

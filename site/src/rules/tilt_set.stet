@@ -20,6 +20,10 @@ table bit_of(tilt: Tilt) -> Bits {
 
 pub fn TiltSet.has(self, tilt: Tilt) -> Bool { (@bits & bit_of(tilt)) != 0 }
 
+pub spec fn TiltSet.is_within(self, other: TiltSet) -> Bool {
+  every tilt: Tilt { not @has(tilt) or other.has(tilt) }
+}
+
 pub fn TiltSet.of(tilts: [Tilt]) -> TiltSet { any_tilt.filter(tilt => tilts.has(tilt)) }
 
 pub fn TiltSet.filter(self, keeps: pure fn(Tilt) -> Bool) -> TiltSet {
@@ -38,9 +42,7 @@ pub fn TiltSet.filter(self, keeps: pure fn(Tilt) -> Bool) -> TiltSet {
 }
 
 pub fn TiltSet.any(self, passes: pure fn(Tilt) -> Bool) -> Bool {
-  claim every tilt: Tilt {
-    if @has(tilt) and passes(tilt) { result }
-  }
+  claim result == any tilt: Tilt { @has(tilt) and passes(tilt) }
 
   @filter(passes) != no_tilt
 }

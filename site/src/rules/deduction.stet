@@ -58,7 +58,7 @@ pub spec fn is_stuck(clues: Clues, options: [TiltSet]) -> Bool {
 }
 
 // So the order of the steps doesn't matter: one that's put off can still be taken later.
-pub proof fn rules_out_more(
+proof fn rules_out_more(
   fact: Fact,
   clues: Clues,
   narrow: [TiltSet],
@@ -66,7 +66,10 @@ pub proof fn rules_out_more(
   feather: Feather,
   tilt: Tilt,
 ) {
+  about are_within(narrow, wide), rules_out(fact, clues, wide, feather, tilt)
+
   require are_within(narrow, wide) and rules_out(fact, clues, wide, feather, tilt)
+
   claim rules_out(fact, clues, narrow, feather, tilt)
 
   match fact {
@@ -131,6 +134,12 @@ pub fn findings(fact: Fact, clues: Clues, options: [TiltSet]) -> List<Finding> {
       found.left.has(tilt)
         == (options[found.feather].has(tilt)
           and not rules_out(fact, clues, options, found.feather, tilt))
+    }
+  }
+
+  claim every end: List<TiltSet> {
+    if is_stuck(clues, end) and are_within(end, options) {
+      every found in result { end[found.feather].is_within(found.left) }
     }
   }
 

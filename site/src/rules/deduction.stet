@@ -128,7 +128,7 @@ pub fn findings(fact: Fact, clues: Clues, options: [TiltSet]) -> List<Finding> {
 
   // It finds all that the fact rules out, and nothing else.
   claim result.is_empty() == is_spent(fact, clues, options)
-  claim every found in result { found.left != options[found.feather] }
+  claim every found in result { found.left.size() < options[found.feather].size() }
   claim every found in result {
     every tilt: Tilt {
       found.left.has(tilt)

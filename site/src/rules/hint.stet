@@ -1,9 +1,11 @@
 // Hints, which show the next step of reasoning from what the player has marked, and never a guess.
-import ./deduction { Fact, facts_of, findings }
+import ./clues { Clues }
+import ./deduction { Fact, facts_of, findings, follows, is_spent, is_stuck, rules_out }
 import ./patch { Feather }
 import ./puzzle { Puzzle }
 import ./sheet { Mark, Sheet }
 import ./tally { Finding, allows }
+import ./tilt { Tilt }
 import ./tilt_set { TiltSet }
 
 // A step's findings begin with the feather that it narrows most. `last_note` is for a feather whose
@@ -14,6 +16,12 @@ pub type Hint = mistake(Feather) | last_note(Finding) | step(Fact, List<Finding>
 pub fn hint_for(puzzle: Puzzle, sheet: Sheet) -> Hint? {
   require sheet.marks.size == puzzle.answer.size
 
+  claim (result is none) == every feather, tilt in puzzle.answer { sheet.tilt_of(feather) == tilt }
+
+  // A mistake comes before anything else, so no step reasons from one.
+  claim (result is some(:mistake(_)))
+    == any feather, tilt in puzzle.answer { not sheet.marks[feather].options().has(tilt) }
+
   // A hint never blames a feather that's right, and never rules out a feather's true tilt.
   claim if result is some(:mistake(feather)) {
     feather < sheet.marks.size and not sheet.marks[feather].options().has(puzzle.answer[feather])
@@ -22,6 +30,17 @@ pub fn hint_for(puzzle: Puzzle, sheet: Sheet) -> Hint? {
   claim if result is some(:last_note(found)) { keeps_answer(found, puzzle) }
   claim if result is some(:step(_, all)) {
     every found in all { keeps_answer(found, puzzle) }
+  }
+
+  // It's never a guess, and it always tells the player something.
+  claim if result is some(:last_note(found)) {
+    sheet.tilt_of(found.feather) is none
+      and found.left == sheet.marks[found.feather].options()
+      and found.left.size() == 1
+  }
+
+  claim if result is some(:step(fact, all)) {
+    is_step(fact, all, puzzle.clues, sheet.marks.map(mark => mark.options()))
   }
 
   options = sheet.marks.map(mark => mark.options())
@@ -35,11 +54,28 @@ pub fn hint_for(puzzle: Puzzle, sheet: Sheet) -> Hint? {
     }
   }
 
-  best_step(puzzle, options)
+  step = best_step(puzzle, options)
+  prove if step is some(:step(_, all)) {
+    options[all[0].feather].size() > 1 and sheet.tilt_of(all[0].feather) is none
+  }
+
+  step
 }
 
 spec fn keeps_answer(found: Finding, puzzle: Puzzle) -> Bool {
   puzzle.answer.get(found.feather) is some(tilt) and found.left.has(tilt)
+}
+
+// Each finding narrows its feather by just the tilts that the fact rules out.
+spec fn is_step(fact: Fact, all: [Finding], clues: Clues, options: [TiltSet]) -> Bool {
+  follows(fact, clues) and all.size > 0 and every found in all {
+    options.get(found.feather) is some(before)
+      and found.left.size() < before.size()
+      and every tilt: Tilt {
+        found.left.has(tilt)
+          == (before.has(tilt) and not rules_out(fact, clues, options, found.feather, tilt))
+      }
+  }
 }
 
 // The best step comes nearest to settling a feather. Of those that tie, it narrows the most.
@@ -47,9 +83,19 @@ fn best_step(puzzle: Puzzle, options: [TiltSet]) -> Hint? {
   proved require allows(options, puzzle.answer)
   claim result is none
     or (result is some(:step(_, all)) and every found in all { keeps_answer(found, puzzle) })
+  claim (result is none) == is_stuck(puzzle.clues, options)
+  claim if result is some(:step(fact, all)) { is_step(fact, all, puzzle.clues, options) }
 
+  facts = facts_of(puzzle.clues)
   var best: Hint? = none, best_rank = (6, 0)
-  for fact in facts_of(puzzle.clues) {
+  for done, fact in facts {
+    invariant (best is none)
+      == every earlier in facts[..done] { is_spent(earlier, puzzle.clues, options) }
+    invariant best is not none or best_rank == (6, 0)
+    invariant if best is some(:step(cited, cited_findings)) {
+      is_step(cited, cited_findings, puzzle.clues, options)
+    }
+
     all = findings(fact, puzzle.clues, options).sorted_by(found => found.left.size())
     first = all.first() else continue
     rank = (Int(first.left.size()), -all.size)

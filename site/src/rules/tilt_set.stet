@@ -49,7 +49,15 @@ pub fn TiltSet.any(self, passes: pure fn(Tilt) -> Bool) -> Bool {
 
 pub fn TiltSet.tilts(self) -> List<Tilt> { all_tilts.filter(tilt => @has(tilt)) }
 
-pub fn TiltSet.size(self) -> Size { all_tilts.count(tilt => @has(tilt)) }
+pub fn TiltSet.size(self) -> Size {
+  claim result == @one_for(1) + @one_for(2) + @one_for(3) + @one_for(4) + @one_for(5)
+
+  all_tilts.count(tilt => @has(tilt))
+}
+
+spec fn TiltSet.one_for(self, tilt: Tilt) -> Int {
+  if @has(tilt) { 1 } else { 0 }
+}
 
 pub fn TiltSet.is_only(self, tilt: Tilt) -> Bool {
   claim result == every other: Tilt { @has(other) == (other == tilt) }

@@ -115,9 +115,53 @@ pub fn Hint.feather(self) -> Feather {
 }
 
 pub fn Hint.apply(self, edit sheet: Sheet) {
+  claim @is_applied(old sheet, sheet)
+
   match self {
     :mistake(feather) => sheet.marks[feather].erase()
     :last_note(found) => sheet.marks[found.feather] = Mark.leaving(found.left)
-    :step(_, all) => for found in all { sheet.marks[found.feather] = Mark.leaving(found.left) }
+    :step(_, all) => for done, found in all {
+      invariant are_written(all[..done], old sheet, sheet)
+
+      sheet.marks[found.feather] = Mark.leaving(found.left)
+    }
+  }
+}
+
+// A mistake loses its tilt, or else its notes. No feather changes unless the hint names it.
+pub spec fn Hint.is_applied(self, before: Sheet, after: Sheet) -> Bool {
+  match self {
+    :mistake(wrong) => after.marks.size == before.marks.size
+      and every feather, mark in before.marks {
+        after.marks[feather]
+          == if feather != wrong {
+            mark
+          } else if mark.tilt is none {
+            Mark {}
+          } else {
+            Mark { notes: mark.notes }
+          }
+      }
+    :last_note(found) => are_written([found], before, after)
+    :step(_, all) => are_written(all, before, after)
+  }
+}
+
+spec fn are_written(all: [Finding], before: Sheet, after: Sheet) -> Bool {
+  after.marks.size == before.marks.size and every feather, mark in after.marks {
+    if any found in all { found.feather == feather } {
+      any found in all { found.feather == feather and shows(mark, found.left) }
+    } else {
+      mark == before.marks[feather]
+    }
+  }
+}
+
+// One tilt is set, and more than one are noted.
+spec fn shows(mark: Mark, left: TiltSet) -> Bool {
+  if left.size() == 1 {
+    mark.tilt is some(tilt) and left.has(tilt)
+  } else {
+    mark == Mark { notes: left }
   }
 }

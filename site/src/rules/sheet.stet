@@ -42,6 +42,9 @@ pub fn Mark.options(self) -> TiltSet {
 }
 
 pub fn Mark.leaving(options: TiltSet) -> Mark {
+  claim if options != no_tilt { result.options() == options }
+  claim (result.tilt is not none) == (options.size() == 1)
+
   if options.tilts() is [tilt] { Mark { tilt } } else { Mark { notes: options } }
 }
 
@@ -59,5 +62,7 @@ pub fn Mark.toggle_note(edit self, tilt: Tilt) {
 
 // The first erasing takes the tilt, and the second takes the notes.
 pub fn Mark.erase(edit self) {
+  claim self == Mark { notes: if old @tilt is none { no_tilt } else { old @notes } }
+
   if @tilt is not none { @tilt = none } else { @notes = no_tilt }
 }

@@ -16,6 +16,8 @@ pub type Hint = mistake(Feather) | last_note(Finding) | step(Fact, List<Finding>
 pub fn hint_for(puzzle: Puzzle, sheet: Sheet) -> Hint? {
   require sheet.marks.size == puzzle.answer.size
 
+  claim never panics
+  claim terminates
   claim (result is none) == every feather, tilt in puzzle.answer { sheet.tilt_of(feather) == tilt }
 
   // A mistake comes before anything else, so no step reasons from one.

@@ -106,6 +106,9 @@ fn forget_past() {
   @hint = none
 }
 
+// A frozen tab misses other tabs' saves. This comes before each change, which would erase them.
+fn catch_up() { @saved.read_again() }
+
 fn save(changed: Entry) {
   @saved.change(it => {
     it.put(changed)
@@ -122,6 +125,7 @@ fn save_sheet(changed: Sheet) {
 pub fn turn_to(next: Pose) {
   (@pose, @is_led) = (next, true)
   if @is_welcoming or @entry.seen_poses.has(next) { return }
+  catch_up()
   save(Entry { ..@entry, seen_poses: @entry.seen_poses + [next] })
 }
 
@@ -131,6 +135,7 @@ pub fn toggle_noting() { @is_noting = not @is_noting }
 
 // Makes a change as one step for Undo.
 fn change_sheet(change: fn(edit Sheet)) {
+  catch_up()
   var changed = copy @sheet
   change(edit changed)
   if changed == @sheet { return }
@@ -159,11 +164,13 @@ pub fn start_over() {
 }
 
 pub fn undo_step() {
+  catch_up()
   var earlier = copy @sheet
   if @history.undo(edit earlier) { go_back_to(earlier) }
 }
 
 pub fn redo_step() {
+  catch_up()
   var later = copy @sheet
   if @history.redo(edit later) { go_back_to(later) }
 }
@@ -184,6 +191,7 @@ pub fn show_hint() {
 }
 
 pub fn apply_hint() {
+  catch_up()
   found = copy @hint else return
   change_sheet((edit changed) => found.apply(edit changed))
 }

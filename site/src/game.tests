@@ -92,6 +92,31 @@ test "two tabs share their work, and Undo in one doesn't erase the other's" {
     and second.texts(css(".bird-name")) == ["Anna’s hummingbird no. 1"]
 }
 
+test "a tab that slept through another's work on its bird doesn't erase it" {
+  set_time_limit(2m)
+  tab = open_game()
+  for tilt in [4, 3] { tab.click("Tilt {tilt}") }
+  tab.click("Undo")
+
+  // This selects the second feather.
+  tab.click("Hint")
+  others = `{"last_opened":{"species":"bee","number":1},"entries":[{`
+    + `"bird":{"species":"bee","number":1},"sheet":{"marks":[{},{},{},{},{},{},{"tilt":2}]}}]}`
+
+  tab.store(:local, "feathers", others, is_heard: false)
+  (button, looks) = each(
+    ("Pose 5", "??????*"),
+    ("Tilt 2", "?*????*"),
+    ("Undo", "??????*"),
+    ("Redo", "??????*"),
+    ("Mark it", "??????*"),
+  )
+
+  tab.click(button)
+  tab.reload()
+  expect drawn_feathers(tab) == looks
+}
+
 test "the game goes on if nothing can be saved" {
   tab = open_game()
   tab.set_storage_full(true)

@@ -35,6 +35,28 @@ test "a hint finds a wrong feather, which can be erased and brought back" {
   expect status(tab) == "2 of 7 feathers set"
 }
 
+test "a hint finds notes that leave out the true tilt, or that leave only that" {
+  tab = open_game()
+  tab.click("Notes")
+  tab.click("Tilt 2")
+  tab.click("Hint")
+  expect tab.is_visible("The outlined feather’s notes leave out its true tilt.")
+  tab.click("Erase it")
+  expect chosen_tilts(tab) == []
+
+  click_at(tab, layout_of(:bee).feathers[2])
+  tab.click("Tilt 5")
+  click_at(tab, layout_of(:bee).feathers[6])
+  tab.click("Hint")
+  expect tab.is_visible("Your notes leave just one tilt. So the outlined feather must be tilt 5.")
+  tab.click("Leave it to me")
+  expect not tab.is_visible("Mark it") and chosen_tilts(tab) == ["5"]
+  expect status(tab) == "0 of 7 feathers set"
+  tab.click("Hint")
+  tab.click("Mark it")
+  expect status(tab) == "1 of 7 feathers set"
+}
+
 test "a hint goes as soon as it might be out of date" {
   set_time_limit(3m)
   tab = open_game()

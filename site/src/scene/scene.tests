@@ -16,3 +16,8 @@ test "a mistake shows in the poses where it breaks a visible count" {
   expect Overlay.of(rosette_showing([(1, 5), (0, 2)]), sheet, 1, 0).broken_poses == [5]
   expect Overlay.of(rosette_clues(), sheet, 1, 0).clashes == [(0, 3)]
 }
+
+test "a hint from a touching feather dashes that feather, and traces no row" {
+  overlay = Overlay.of(rosette_clues(), Sheet.blank(7), 3, 1).citing(:step(:touch(1, 4), []))
+  expect overlay.dashed == 4 and overlay.traced_rows == []
+}

@@ -42,6 +42,7 @@ pub spec fn rules_out(
   }
 }
 
+// This fact rules out nothing more.
 pub spec fn is_spent(fact: Fact, clues: Clues, options: [TiltSet]) -> Bool {
   every feather, tilts in options {
     every tilt: Tilt {
@@ -137,6 +138,7 @@ pub fn findings(fact: Fact, clues: Clues, options: [TiltSet]) -> List<Finding> {
     }
   }
 
+  // Wherever else the steps might run out, this one has been taken there too.
   claim every end: List<TiltSet> {
     if is_stuck(clues, end) and are_within(end, options) {
       every found in result { end[found.feather].is_within(found.left) }

@@ -18,6 +18,8 @@ pub fn hint_for(puzzle: Puzzle, sheet: Sheet) -> Hint? {
 
   claim never panics
   claim terminates
+
+  // A player who hasn't finished is never left without a hint.
   claim (result is none) == every feather, tilt in puzzle.answer { sheet.tilt_of(feather) == tilt }
 
   // A mistake comes before anything else, so no step reasons from one.
@@ -94,9 +96,6 @@ fn best_step(puzzle: Puzzle, options: [TiltSet]) -> Hint? {
     invariant (best is none)
       == every earlier in facts[..done] { is_spent(earlier, puzzle.clues, options) }
     invariant best is not none or best_rank == (6, 0)
-    invariant if best is some(:step(cited, cited_findings)) {
-      is_step(cited, cited_findings, puzzle.clues, options)
-    }
 
     all = findings(fact, puzzle.clues, options).sorted_by(found => found.left.size())
     first = all.first() else continue

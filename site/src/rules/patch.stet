@@ -67,13 +67,7 @@ fn spots_of(widths: [u8]) -> List<Spot> {
 
   var spots = List<Spot>()
   for tier, width in widths {
-    invariant are_in_reading_order(spots)
-    invariant every spot: Spot {
-      spots.has(spot) == (is_on_throat(widths, spot) and spot.tier < tier)
-    }
-
     for place in 0..i32(width) {
-      invariant are_in_reading_order(spots)
       invariant every spot: Spot {
         spots.has(spot)
           == (is_on_throat(widths, spot)
@@ -99,7 +93,6 @@ fn rows_of(spots: [Spot]) -> List<Row> {
   var rows = List<Row>()
   for done, direction in Direction.all {
     invariant every row in rows { Int(row.direction) < done }
-    invariant are_apart(rows)
     invariant every feather in 0..spots.size {
       every earlier: Direction {
         if Int(earlier) < done { has_row(rows, feather, earlier) }
@@ -124,11 +117,10 @@ fn rows_along(spots: [Spot], direction: Direction) -> List<Row> {
       row.direction == direction and is_whole_line(spots, row) and row.feathers[0] < done
     }
 
+    // Each start has its row, and the lemma below goes on from those to the other feathers.
     invariant every feather in 0..done {
       if is_start(spots, spots[feather], direction) { has_row(rows, feather, direction) }
     }
-
-    invariant are_apart(rows)
 
     if spots.has(spot.stepped(direction, -1)) { continue }
     row = row_from(spots, spot, direction)
@@ -155,10 +147,6 @@ fn row_from(spots: [Spot], start: Spot, direction: Direction) -> Row {
 
   var feathers = List<Feather>(), spot = start
   while spots.find(spot) is some(feather) {
-    invariant every i in 1..feathers.size {
-      leads_to(spots[feathers[i - 1]], direction, spots[feathers[i]])
-    }
-
     invariant if feathers.is_empty() {
       spot == start
     } else {

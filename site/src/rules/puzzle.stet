@@ -56,18 +56,15 @@ fn deduce(clues: Clues) -> List<TiltSet> {
   var has_changed = true
   while has_changed {
     invariant has_changed or is_stuck(clues, options)
+
+    // Any step that's taken here can also be taken where the steps come in another order.
     invariant is_above_every_end(clues, options)
 
     has_changed = false
     for done, fact in facts {
       invariant has_changed or every earlier in facts[..done] { is_spent(earlier, clues, options) }
-      invariant is_above_every_end(clues, options)
 
       for found in findings(fact, clues, options) {
-        invariant has_changed
-          or every earlier in facts[..done] { is_spent(earlier, clues, options) }
-        invariant is_above_every_end(clues, options)
-
         options[found.feather] = found.left
         has_changed = true
       }

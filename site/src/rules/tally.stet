@@ -99,6 +99,7 @@ pub proof fn Tally.rules_out_more(
   prove every other, tilts in narrow { @least(tilts) >= @least(wide[other]) }
   prove every other, tilts in narrow { @most(tilts) <= @most(wide[other]) }
 
+  // So the range that the rest of the row can add up to only shrinks.
   if row.find(feather) is some(place) {
     prove @least_of(row.without(place), narrow) >= @least_of(row.without(place), wide)
     prove @most_of(row.without(place), narrow) <= @most_of(row.without(place), wide)

@@ -21,7 +21,8 @@ It's written in Stet, whose pages are experimental. It has been tried only in Ch
 - **Hint** (H) explains the next step, or points out a wrong feather.
 
 There are five species, of 7 to 37 feathers, and as many numbered birds of each as you like. Your work
-is kept in the browser, and the address names the bird, so you can send it to a friend.
+is kept in the browser, and the address names the bird, so you can send it to a friend. If one bird's
+saved work is damaged, only that bird starts over.
 
 ## The rules
 
@@ -43,29 +44,62 @@ The brief leaves some things open, and these are the choices made here:
 
 ## What's proved
 
-`stet prove` proves these for every input. They take a throat's rows, and which of its feathers touch,
-as given. Working those out from its shape is only tested.
+`stet prove` proves these for every input. They're about values, and stop short of the page: that it
+passes the right ones, and shows what comes back, is only tested. Apart from the search for a hint,
+nothing is proved to end, or never to panic.
 
-- The flashing and touching rules are as stated above.
+**The throat**
+
+- The flashing and touching rules are as stated above, and the head stops at either end.
+- For any widths of tiers, each row runs straight from edge to edge, and each feather is in exactly one
+  row of each direction. A feather touches just those that are next to it along its rows.
+- In the picture at rest, a feather's glow is full if it flashes, and otherwise nothing.
+
+**The puzzle**
+
 - Every puzzle has exactly one set of tilts that agrees with its visible counts and the touching rule.
-  The setter checks this by reasoning each time that it hides a count, and what's proved is that the
-  check never passes clues that have a second solution.
+  Single steps reach it, in whatever order they're taken.
+- The setter checks that each time it hides a count. The check passes exactly the clues that force every
+  feather, and it leaves no count, turn or touching pair out of its reasoning.
+- Each row's badge is given that row's count for the pose, or no number if that's hidden.
 - A throat counts as finished exactly when every feather has that solution's tilt.
-- A count is never judged broken while all the feathers that are set are right.
+
+**Warnings and the notebook**
+
+- A count is judged broken exactly when too many of its row flash or too many are black, and met exactly
+  when the row is all set and agrees with it. It's never broken while all that's set is right.
 - The clashes that are found are exactly the touching pairs that are set over two steps apart.
-- A hint never blames a feather that's right, and its conclusions never rule out a true tilt. Writing
-  them on the throat, and their wording, are only tested.
-- Each tilt under "Must hold" in the notebook really is in that row.
-- Putting one bird's work in the journal leaves every other bird's there.
+- A full throat that isn't finished always has a broken count or a clash.
+- "Must hold" has exactly the tilts that a rise or a fall between two seen, neighboring poses reveals,
+  and each really is in that row.
+
+**Hints**
+
+- There's a hint exactly when the throat isn't finished, and a mistake comes before any other.
+- A hint never blames a feather that's right, and never rules out a true tilt. A step rules out only
+  what its one count, turn or neighbor does, given what the player has marked.
+- Taking a hint writes its conclusions, or erases the mistake, and changes no other feather.
+- Each hint that's taken brings the throat nearer to the answer, so hints alone finish any sheet.
+
+**Saved work**
+
+- Putting one bird's work in the journal leaves every other bird's as it was.
 
 ## What's only tested
 
 - That the setter always finds a puzzle, that it has all five tilts, and that it hides as many counts as
   it should. A plain search also confirms that some of the smaller puzzles have one solution.
-- That hints are enough to finish a throat, and that a count which can't be met is judged broken.
-- All that the page shows and does. Tests in Chromium play by mouse, touch and keys, in two tabs and on
-  a phone's screen, and read back the notebook, the messages and the canvas. They can tell one drawn
-  number from another, but can't read it. The notes on a feather, and the bird itself, were checked by eye.
+- That a bird keeps its puzzle. The shape, the answer and the visible counts are pinned for 15 birds of
+  each species.
+- That saved work reads back, that a damaged entry costs no other, and that a tab which missed
+  another's save doesn't erase it.
+- Which of the possible steps a hint picks, and its wording.
+- Where the feathers and badges are placed, and all that the page shows and does. Tests in Chromium play
+  by mouse, touch and keys, in two tabs and on a phone's screen, and read back the notebook, the messages
+  and the canvas. They read the counts, tilts, notes and poses off the canvas by their pixels, which has
+  been tried with DejaVu Sans and Liberation Sans as the system's font.
+
+The bird itself was checked by eye.
 
 If two tabs save within a few milliseconds of each other, one change may be lost.
 
@@ -73,14 +107,14 @@ If two tabs save within a few milliseconds of each other, one change may be lost
 
 | In site/src | What it has |
 |-|-|
-| rules/ | The puzzle, the setter and the hints, with no vars or views. Start at clues.stet and puzzle.stet |
+| rules/ | The puzzle, the setter and the hints, with no vars or views. Start at clues.stet and puzzle.stet. shape.stet and progress.stet are only for the proofs |
 | scene/ | What the picture shows, where, and how it moves, as plain values |
 | paint/ | The drawing on the canvas |
 | game.stet, journal.stet | The state of play, and what's saved |
 | app.stet and the rest | The views |
 
 Saved work and links name a bird by its number, so a change to the setter would give them a different
-puzzle. A test is there to notice that.
+puzzle. rules/pinned.tests is there to notice that.
 
 The page uses Stet's look, icons, dialog, toasts, shortcuts, data_table, gestures and undo. It leaves out
 tooltips, since every button but the help's has words on it, and menus, since the list of birds needs a dialog's room.

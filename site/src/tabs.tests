@@ -1,8 +1,19 @@
 // What one tab's work may do to another's.
-import test_tabs { css }
+import json
+import test_tabs { BrowserTab }
+import ./journal { Journal, read_journal }
 import ./player { open_game, set_feather, status }
+import ./rules/sheet { Mark }
+import ./rules/species { Bird }
 
 with test_tabs
+
+const first_bird = Bird { species: :bee, number: 1 }
+
+fn saved_journal(tab: BrowserTab) -> Journal {
+  text = tab.stored(:local, "feathers") else panic("the game has saved")
+  read_journal(text) else panic("the game saves what it can read")
+}
 
 test "starting over can still be undone after a friend's link is opened in another tab" {
   tab = open_game()
@@ -13,4 +24,39 @@ test "starting over can still be undone after a friend's link is opened in anoth
   expect tab.is_enabled("Undo")
   tab.click("Undo")
   expect status(tab) == "1 of 7 feathers set"
+}
+
+type Errand = open_another | mark_another | turn_this | mark_this
+
+// Saves what another tab would have.
+fn run_errand(tab: BrowserTab, errand: Errand, is_heard: Bool) {
+  var journal = saved_journal(tab)
+  another = Bird { species: :bee, number: 2 }
+  var entry = journal.entry_for(if errand == :mark_another { another } else { first_bird })
+  match errand {
+    :open_another => journal.last_opened = another
+    :turn_this => entry.seen_poses.push(5)
+    :mark_another | :mark_this => entry.sheet.marks[6] = Mark { tilt: 2 }
+  }
+
+  journal.put(entry)
+  tab.store(:local, "feathers", json.encode(journal), is_heard: is_heard)
+}
+
+test "Undo, Redo and a hint last until another tab changes this very sheet" {
+  set_time_limit(2m)
+  is_heard = each(true, false)
+  tab = open_game()
+  for tilt in [4, 3] { tab.click("Tilt {tilt}") }
+  tab.click("Undo")
+  tab.click("Hint")
+  for errand in Errand.all {
+    run_errand(tab, errand, is_heard)
+
+    // The hint's feather is blank, so this only makes the tab read what's saved.
+    tab.click("Erase")
+    is_kept = errand != :mark_this
+    expect tab.is_enabled("Undo") == is_kept and tab.is_enabled("Redo") == is_kept
+    expect tab.is_visible("Mark it") == is_kept
+  }
 }

@@ -18,9 +18,11 @@ var history = undo.History<Sheet>.new()
 // The hint that's showing. It goes when the sheet or the selection changes.
 pub var hint: Hint? = none
 
-// Undo or an old hint would erase what another tab has just done.
+// The sheet that the history leads to, and that the hint is about.
+var known_sheet: Sheet? = none
+
 live saved =
-  storage.slot("feathers", Journal {}, from_text: read_journal, on.outside_change: forget_past())
+  storage.slot("feathers", Journal {}, from_text: read_journal, on.outside_change: hear_other_tab())
 
 pub var bird = bird_in_address()
   else @saved.value.last_opened
@@ -106,6 +108,11 @@ fn forget_past() {
   @hint = none
 }
 
+// If another tab has changed this sheet, Undo or an old hint would erase its work.
+fn hear_other_tab() {
+  if @known_sheet != @sheet { forget_past() }
+}
+
 // A frozen tab misses other tabs' saves. This comes before each change, which would erase them.
 fn catch_up() { @saved.read_again() }
 
@@ -117,7 +124,7 @@ fn save(changed: Entry) {
 }
 
 fn save_sheet(changed: Sheet) {
-  (@hint, @is_led) = (none, false)
+  (@known_sheet, @hint, @is_led) = (changed, none, false)
   was_finished = @entry.was_finished or review.is_finished(@puzzle, changed)
   save(Entry { ..@entry, sheet: changed, was_finished })
 }
@@ -185,7 +192,7 @@ fn go_back_to(version: Sheet) {
 // notebook.
 pub fn show_hint() {
   found = hint_for(@puzzle, @sheet) else return
-  (@selected, @hint) = (found.feather(), found)
+  (@known_sheet, @selected, @hint) = (@sheet, found.feather(), found)
   if found is :step(:turn(from, _), _) { turn_to(from.pose) }
   if found is :step(:count(count) | :turn(_, count), _) { turn_to(count.pose) }
 }

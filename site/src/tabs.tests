@@ -2,7 +2,7 @@
 import json
 import test_tabs { BrowserTab }
 import ./journal { Journal, read_journal }
-import ./player { open_game, set_feather, status }
+import ./player { chosen_tilts, click_at, layout_of, open_game, set_feather, status }
 import ./rules/sheet { Mark }
 import ./rules/species { Bird }
 
@@ -59,4 +59,12 @@ test "Undo, Redo and a hint last until another tab changes this very sheet" {
     expect tab.is_enabled("Undo") == is_kept and tab.is_enabled("Redo") == is_kept
     expect tab.is_visible("Mark it") == is_kept
   }
+}
+
+test "choosing a tilt doesn't take off the same tilt that another tab set unseen" {
+  tab = open_game()
+  click_at(tab, layout_of(:bee).feathers[6])
+  run_errand(tab, :mark_this, false)
+  tab.click("Tilt 2")
+  expect chosen_tilts(tab) == ["2"]
 }

@@ -2,7 +2,7 @@
 import test_tabs { BrowserTab, TestColor, css, open_blank_tab, role, wait }
 import ./rules/patch { Feather, Patch }
 import ./rules/species { Species, tiers_of }
-import ./rules/tilt { Pose }
+import ./rules/tilt { Pose, Tilt }
 import ./scene/camera { Camera }
 import ./scene/layout { Layout, flower_at }
 import ./scene/point { Point }
@@ -11,7 +11,7 @@ import ./scene/point { Point }
 //     4 2                              across   . . 2 1 1    1 2 1 2 1    1 1 2 . .
 //    5 3 1                             rising   0 0 1 . .    1 2 3 2 1    . . 1 0 0
 //     4 2                              falling  2 2 1 0 0    . 0 1 2 2    1 2 3 2 1
-pub const first_answer = [4, 2, 5, 3, 1, 4, 2]
+pub const first_answer: List<Tilt> = [4, 2, 5, 3, 1, 4, 2]
 
 pub fn open_game(address: Str = "/") -> BrowserTab {
   tab = open_blank_tab()

@@ -2,9 +2,10 @@
 import json
 import test_tabs { BrowserTab }
 import ./journal { Journal, read_journal }
-import ./player { chosen_tilts, click_at, layout_of, open_game, set_feather, status }
-import ./rules/sheet { Mark }
+import ./player { chosen_tilts, click_at, first_answer, layout_of, open_game, set_feather, status }
+import ./rules/sheet { Mark, Sheet }
 import ./rules/species { Bird }
+import ./rules/tilt_set { TiltSet }
 
 with test_tabs
 
@@ -67,4 +68,43 @@ test "choosing a tilt doesn't take off the same tilt that another tab set unseen
   run_errand(tab, :mark_this, false)
   tab.click("Tilt 2")
   expect chosen_tilts(tab) == ["2"]
+}
+
+const presses: List<List<Text>> = [
+  ["Tilt 2"],
+  ["Tilt 4"],
+  ["Erase"],
+  ["Undo"],
+  ["Choose a bird", "Start this one over"],
+  ["Choose a bird", "Bee hummingbird"],
+  ["Notes", "Tilt 2"],
+]
+
+test "nothing that's pressed changes work that the tab hasn't yet shown" {
+  set_time_limit(2m)
+  tab = open_game()
+  tab.click("Tilt 4")
+  shown = saved_journal(tab)
+
+  // The first feather is selected. The other tab has changed it, or finished the throat round it.
+  var unseen = shown.entry_for(first_bird)
+  match each(0..3) {
+    0 => unseen.sheet.marks[0] = Mark { tilt: 2 }
+    1 => unseen.sheet.marks[0] = Mark { notes: TiltSet.of([1, 2]) }
+    else => unseen.sheet = Sheet.filled_with(first_answer)
+  }
+
+  for buttons in presses {
+    tab.store(:local, "feathers", json.encode(shown))
+
+    // These leave a step to undo, and the sheet as it was.
+    for key in ["4", "4"] { tab.press(key) }
+    tab.store(:local, "feathers", json.encode(Journal { entries: [unseen] }), is_heard: false)
+    for button in buttons { tab.click(button) }
+    expect saved_journal(tab).entry_for(first_bird).sheet == unseen.sheet
+
+    // Nor is a step left over that would undo it.
+    tab.press("ctrl+z")
+    expect saved_journal(tab).entry_for(first_bird).sheet == unseen.sheet
+  }
 }

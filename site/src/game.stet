@@ -140,20 +140,24 @@ pub fn select(feather: Feather) { (@selected, @hint) = (feather, none) }
 
 pub fn toggle_noting() { @is_noting = not @is_noting }
 
-// Makes a change as one step for Undo.
+// Makes a change as one step for Undo. If it would alter a mark that the player hasn't seen, it's
+// dropped, and they see that mark instead.
 fn change_sheet(change: fn(edit Sheet)) {
+  shown = copy @sheet
   catch_up()
   var changed = copy @sheet
   change(edit changed)
-  if changed == @sheet { return }
+  alters_unseen = any feather, mark in @sheet.marks {
+    mark != shown.marks[feather] and mark != changed.marks[feather]
+  }
+
+  if alters_unseen or changed == @sheet { return }
   @history.record(@sheet)
   save_sheet(changed)
 }
 
 fn change_selected(change: fn(edit Mark)) {
-  if not @is_finished {
-    change_sheet((edit changed) => change(edit changed.marks[@selected]))
-  }
+  change_sheet((edit changed) => if not @is_finished { change(edit changed.marks[@selected]) })
 }
 
 pub fn choose(tilt: Tilt) {

@@ -1,5 +1,5 @@
-import test_tabs { css }
-import ./player { open_game }
+import test_tabs { BrowserTab, css }
+import ./player { first_answer, open_game, set_feather, solve_first_bird }
 
 with test_tabs
 
@@ -13,4 +13,48 @@ test "work on a friend's bird can be found again after a look at another" {
   tab.click(css("dialog button", showing: "no. 812"))
   expect tab.address() == "/?bird=costas&no=812"
     and tab.texts(css("#selection")) == ["Line 1, feather 1: tilt 3, flashing"]
+}
+
+// Each bird that the list leads to, as in "Bee no. 1".
+fn offered(tab: BrowserTab) -> List<Text> {
+  tab.click("Choose a bird")
+  names = tab.texts(css(".choice .name"))
+  tab.click("Close")
+  names.map(name => "{name.cut(' ').0} no. {name.cut_last(' ').1 else ""}").sorted()
+}
+
+test "the list leads once to every bird that has unfinished work, and to no finished one" {
+  set_time_limit(2m)
+  tab = open_game()
+  usual: List<Text> = [
+    "Anna’s no. 1",
+    "Bee no. 2",
+    "Costa’s no. 1",
+    "Fiery-throated no. 1",
+    "Ruby-throated no. 1",
+  ]
+  solve_first_bird(tab)
+  expect offered(tab) == usual
+
+  // A second go at a finished bird, which is full but wrong.
+  tab.click("Choose a bird")
+  tab.click("Start this one over")
+  for feather, tilt in first_answer[..6] + [3] { set_feather(tab, feather, tilt) }
+
+  // A tilt, a note, work on a bird that's offered anyway, and just a look.
+  for (bird, keys) in [
+    ("bee&no=7", "3"), ("bee&no=8", "n 3"), ("bee&no=2", "3"), ("bee&no=9", "e"),
+  ] {
+    tab.visit("/?bird={bird}")
+    for key in keys.split(' ') { tab.press(key) }
+  }
+
+  tab.visit("/?bird=ruby&no=1")
+  expect offered(tab) == (usual + ["Bee no. 1", "Bee no. 7", "Bee no. 8"]).sorted()
+
+  // The open bird takes its species' place, and the one that was there is still within reach.
+  tab.visit("/?bird=bee&no=1")
+  expect offered(tab) == (usual + ["Bee no. 1", "Bee no. 7", "Bee no. 8"]).sorted()
+  set_feather(tab, 6, 2)
+  expect offered(tab) == (usual + ["Bee no. 7", "Bee no. 8"]).sorted()
 }

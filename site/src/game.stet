@@ -125,8 +125,13 @@ fn save(changed: Entry) {
 
 fn save_sheet(changed: Sheet) {
   (@known_sheet, @hint, @is_led) = (changed, none, false)
-  was_finished = @entry.was_finished or review.is_finished(@puzzle, changed)
-  save(Entry { ..@entry, sheet: changed, was_finished })
+  finishes = review.is_finished(@puzzle, changed)
+  save(Entry {
+    ..@entry,
+    sheet: changed,
+    was_finished: @entry.was_finished or finishes,
+    is_replay: @entry.was_finished and not finishes,
+  })
 }
 
 pub fn turn_to(next: Pose) {

@@ -4,12 +4,14 @@ import ./rules/sheet { Sheet }
 import ./rules/species { Bird, Species, feather_count }
 import ./rules/tilt { Pose, facing_forward }
 
-// `was_finished` stays true if the player starts the bird over.
+// `was_finished` stays true if the player starts the bird over, and then `is_replay` is true until
+// they finish it again.
 pub data Entry is Json {
   bird: Bird,
   sheet: Sheet,
   seen_poses: List<Pose> = [facing_forward],
   was_finished: Bool = false,
+  is_replay: Bool = false,
 } where sheet.marks.size == feather_count(bird.species)
 
 pub data Journal is Json { last_opened: Bird? = none, entries: List<Entry> = [] }
@@ -59,4 +61,11 @@ pub fn Journal.first_unfinished(self, species: Species) -> Bird {
   var bird = Bird { species, number: 1 }
   while @entry_for(bird).was_finished { bird.number += 1 }
   bird
+}
+
+// The birds that have unfinished work on them, with the latest first.
+pub fn Journal.under_way(self) -> List<Entry> {
+  @entries
+    .filter(entry => not entry.sheet.is_blank() and (entry.is_replay or not entry.was_finished))
+    .reversed()
 }

@@ -17,12 +17,12 @@ test "the next bird is the first of its species that isn't finished" {
 
 test "a journal reads back as it was saved" (
   last_opened: Bird?,
-  work: List<(Bird, Mark, List<Pose>, Bool)>,
+  work: List<(Bird, Mark, List<Pose>, Bool, Bool)>,
 ) {
   var journal = Journal { last_opened }
-  for (bird, mark, seen_poses, was_finished) in work {
+  for (bird, mark, seen_poses, was_finished, is_replay) in work {
     sheet = Sheet { marks: List.filled(feather_count(bird.species), mark) }
-    journal.put(Entry { bird, sheet, seen_poses, was_finished })
+    journal.put(Entry { bird, sheet, seen_poses, was_finished, is_replay })
   }
 
   expect read_journal(json.encode(journal)) == journal

@@ -5,6 +5,8 @@
 .name { flex: 1; min-width: 0; white-space: normal }
 .name small { color: var(--muted-foreground); white-space: nowrap }
 
+h3 { font-size: 1rem; font-weight: 500 }
+
 .choices { display: grid; gap: 0.3rem; margin: 0.75rem 0 }
 .choice { padding: 0.6rem 0.75rem; border: 1px solid transparent; border-radius: var(--radius) }
 .choice[aria-current] { border-color: var(--input) }

@@ -2,7 +2,7 @@
 import icons { Icon }
 import widgets/dialog
 import ./game
-import ./rules/species { Species, feather_count }
+import ./rules/species { Bird, Species, feather_count }
 import ./rules/tilt { all_tilts }
 import ./scene/plumage { plumage_of }
 
@@ -25,6 +25,7 @@ pub view Picker() {
       <div class="choices">
         for species in Species.all { <Choice species={species} on.pick={@is_open = false}/> }
       </div>
+      <UnderWay on.pick={@is_open = false}/>
       <footer>
         <button
           class="ghost"
@@ -42,10 +43,14 @@ pub view Picker() {
   }
 }
 
+// Choosing the species that's being worked on doesn't leave that bird for another.
+fn bird_offered(species: Species) -> Bird {
+  is_under_way = species == game.bird.species and not game.is_finished
+  if is_under_way { game.bird } else { game.journal.first_unfinished(species) }
+}
+
 view Choice(species: Species, on.pick) {
-  // Choosing the species that's being worked on doesn't leave that bird for another.
-  live is_under_way = species == game.bird.species and not game.is_finished
-  live bird = if @is_under_way { game.bird } else { game.journal.first_unfinished(species) }
+  live bird = bird_offered(species)
   live finished = game.journal.finished_count(species)
 
   <button
@@ -64,6 +69,34 @@ view Choice(species: Species, on.pick) {
     </span>
     if @finished > 0 { <span class="badge success">"{@finished} finished"</span> }
   </button>
+}
+
+// The unfinished work that no species' button leads to, such as that on a friend's bird.
+view UnderWay(on.pick) {
+  live offered = Species.all.map(bird_offered)
+  live others = game.journal.under_way().filter(entry => not @offered.has(entry.bird))
+
+  if @others.is_empty() { return }
+  <h3>"Also under way"</h3>
+  <div class="choices">
+    for place, entry in @others key place {
+      <button
+        class="plain choice"
+        on.click={
+          game.open(entry.bird)
+          on.pick()
+        }
+      >
+        <Swatch species={entry.bird.species}/>
+        <span class="name">
+          {entry.bird.species.title}
+          <small>
+            "{entry.sheet.set_count()} of {entry.sheet.marks.size} feathers set · no. {entry.bird.number}"
+          </small>
+        </span>
+      </button>
+    }
+  </div>
 }
 
 view Swatch(species: Species) {

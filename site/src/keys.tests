@@ -56,3 +56,11 @@ test "keys don't reach the bird while the help is open" {
   press_all(tab, "4 escape")
   expect status(tab) == "0 of 7 feathers set"
 }
+
+test "a tilt stays on if its key is held a little too long" {
+  tab = open_game()
+  tab.key_down("4")
+  tab.key_repeat("4")
+  tab.key_up("4")
+  expect status(tab) == "1 of 7 feathers set"
+}

@@ -7,6 +7,13 @@ fn press_all(tab: BrowserTab, keys: Str) {
   for key in keys.split(' ') { tab.press(key) }
 }
 
+// The key repeats once.
+fn hold(tab: BrowserTab, key: Str) {
+  tab.key_down(key)
+  tab.key_repeat(key)
+  tab.key_up(key)
+}
+
 fn spoken(tab: BrowserTab) -> Text { tab.texts(css("#selection")).join("") }
 
 test "a whole throat can be set from the keyboard, and then the keys only turn the head" {
@@ -59,8 +66,30 @@ test "keys don't reach the bird while the help is open" {
 
 test "a tilt stays on if its key is held a little too long" {
   tab = open_game()
-  tab.key_down("4")
-  tab.key_repeat("4")
-  tab.key_up("4")
+  hold(tab, "4")
   expect status(tab) == "1 of 7 feathers set"
+}
+
+test "a key that's held acts once, unless it steps along the throat, the poses or the history" {
+  set_time_limit(2m)
+  tab = open_game()
+  for (key, after) in [
+    ("n", "Line 1, feather 1: not set"),
+    ("2", "Line 1, feather 1: noted as 2"),
+    ("n", "Line 1, feather 1: noted as 2"),
+    ("5", "Line 1, feather 1: tilt 5, black"),
+    ("backspace", "Line 1, feather 1: noted as 2"),
+    ("5", "Line 1, feather 1: tilt 5, black"),
+    ("delete", "Line 1, feather 1: noted as 2"),
+    ("down", "Line 3, feather 1: not set"),
+  ] {
+    hold(tab, key)
+    expect spoken(tab) == after
+  }
+
+  hold(tab, "e")
+  expect shows_pose(tab, 5)
+  tab.key_down("ctrl")
+  hold(tab, "z")
+  expect spoken(tab) == "Line 1, feather 1: noted as 2"
 }

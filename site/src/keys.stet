@@ -27,7 +27,15 @@ fn command(id: Action, label: Str, keys: Str) -> Command<Action> { Command { id,
 
 pub fn press(event: KeyEvent) {
   chosen = @listener.press(event, @commands) else return
+  if event.repeat and not repeats(chosen) { return }
   if game.scene.is_on_show { admire(chosen) } else { play(chosen) }
+}
+
+// Whether a key that's held acts again. A second tilt would take back the first, and a second
+// erasing would take the notes too.
+table repeats(chosen: Action) -> Bool {
+  :move(_) or :turn(_) or :undo or :redo => true
+  :choose(_) or :note or :erase or :hint => false
 }
 
 fn play(chosen: Action) {

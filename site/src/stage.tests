@@ -33,6 +33,16 @@ test "in play the head follows a drag, but not a pointer that's only passing" {
   expect shows_pose(tab, 2) and chosen_tilts(tab) == ["4"]
 }
 
+// The browser's menu takes the button's release, so the page never hears of that.
+test "the head holds still after a press that opens the browser's menu" {
+  tab = open_game()
+  point_to(tab, layout_of(:bee).feathers[3])
+  tab.pointer_down()
+  tab.fire_event(css("canvas"), "contextmenu")
+  point_to(tab, flower_at(1))
+  expect shows_pose(tab, 3)
+}
+
 test "a touch that's interrupted selects nothing, and the next one works" {
   tab = open_game()
   set_feather(tab, 0, 4)

@@ -43,6 +43,32 @@ test "the head holds still after a press that opens the browser's menu" {
   expect shows_pose(tab, 3)
 }
 
+type Ending = release | release_outside | menu
+
+test "however a drag ends, the head stops following, and the next click works" {
+  set_time_limit(2m)
+  tab = open_game()
+  for place, ending in Ending.all {
+    point_to(tab, layout_of(:bee).feathers[3])
+    tab.pointer_down()
+    point_to(tab, flower_at(5))
+    match ending {
+      :release => tab.pointer_up()
+      :release_outside => {
+        tab.point_at(css("canvas"), tab.bounding_box(css("canvas")).width + 10.0, 400.0)
+        tab.pointer_up()
+      }
+      :menu => tab.fire_event(css("canvas"), "contextmenu")
+    }
+
+    point_to(tab, flower_at(1))
+    expect shows_pose(tab, 5)
+    if ending == :menu { tab.pointer_up() }
+    click_flower(tab, place + 2)
+    expect shows_pose(tab, place + 2)
+  }
+}
+
 test "a touch that's interrupted selects nothing, and the next one works" {
   tab = open_game()
   set_feather(tab, 0, 4)

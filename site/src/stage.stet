@@ -26,6 +26,7 @@ pub view Stage() {
     on.pointermove={move_pointer(event)}
     on.pointerup={if @pointers.lift(event) { tap(point_of(event)) }}
     on.pointercancel={@pointers.cancel(event)}
+    on.contextmenu={forget_press(event)}
   ></canvas>
   if game.scene.is_on_show {
     <p class="caption">"The head follows your pointer."</p>
@@ -47,6 +48,11 @@ fn move_pointer(event: PointerEvent) {
   is_dragging = @pointers.move(event) is not none
   if is_dragging or game.scene.is_on_show { game.turn_to(pose_facing(point.x)) }
   @is_over_target = game.scene.layout.target_at(point) is not none
+}
+
+// The browser's menu takes the release of a mouse's button. A finger's long press opens none here.
+fn forget_press(event: PointerEvent) {
+  if not event.touch { @pointers = gestures.Pointers.new() }
 }
 
 fn tap(point: Point) {

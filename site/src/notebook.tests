@@ -1,5 +1,7 @@
-import test_tabs { BrowserTab, css }
-import ./player { click_at, click_flower, layout_of, open_game, set_feather, shows_pose }
+import test_tabs { BrowserTab, becomes_true, css }
+import ./player {
+  click_at, click_flower, layout_of, open_game, set_feather, shows_pose, solve_first_bird,
+}
 
 with test_tabs
 
@@ -41,4 +43,17 @@ test "a count that can't be met is marked in its own pose" {
   expect tab.texts(css(".count.broken")) == ["0", "0", "2"]
   tab.click("Tilt 5")
   expect tab.texts(css(".count.broken")) == []
+}
+
+test "the notebook keeps the counts that it shows when a finished bird is started over" {
+  tab = open_game()
+  solve_first_bird(tab)
+  tab.click("Choose a bird")
+
+  // The finished bird looks about by itself.
+  expect becomes_true(10s, () => shows_pose(tab, 4))
+  tab.click("Start this one over")
+  shown = counts(tab)
+  tab.click("Pose 3")
+  expect counts(tab) == shown
 }

@@ -1,4 +1,4 @@
-import test_tabs { BrowserTab, becomes_true, css }
+import test_tabs { BrowserTab, becomes_true, css, open_tab }
 import ./player {
   click_at, click_flower, layout_of, open_game, set_feather, shows_pose, solve_first_bird,
 }
@@ -56,4 +56,28 @@ test "the notebook keeps the counts that it shows when a finished bird is starte
   shown = counts(tab)
   tab.click("Pose 3")
   expect counts(tab) == shown
+}
+
+test "however a bird comes off show, the notebook shows only the pose that it has written down" {
+  set_time_limit(2m)
+  tab = open_tab("/")
+  tab.set_frame_rate(4)
+  way = each(0..4)
+  if way > 0 {
+    tab.click("Set your first throat")
+    solve_first_bird(tab)
+  }
+
+  blank = `{"last_opened":{"species":"bee","number":1}}`
+  expect becomes_true(10s, () => shows_pose(tab, 5))
+  match way {
+    0 => tab.click("Set your first throat")
+    1 => tab.click("Another like this one")
+    2 => tab.store(:local, "feathers", blank)
+    else => for button in ["Choose a bird", "Start this one over"] { tab.click(button) }
+  }
+
+  expect tab.count(css("[aria-label='Not read yet']")) == 12
+  tab.reload()
+  expect tab.count(css("[aria-label='Not read yet']")) == 12
 }

@@ -81,8 +81,15 @@ task look_about {
   }
 }
 
+// Play starts facing forward, since the notebook doesn't keep a pose that the bird took by itself.
+task face_forward {
+  run while not @scene.is_on_show
+
+  @pose = facing_forward
+}
+
 pub fn begin() {
-  (@is_welcoming, @pose) = (false, facing_forward)
+  @is_welcoming = false
   open(@bird)
 }
 

@@ -10,6 +10,24 @@ out every tilt. The finished throat shimmers as it follows your pointer.
 
 It's written in Stet, whose pages are experimental. It has been tried only in Chromium.
 
+## Questions for the owner
+
+The brief doesn't settle these. Each was tried, and is as described.
+
+1. **Should saved work outlast a crash?** A browser that's killed can lose up to a minute of it. Stet's
+   `:unsent` storage would keep it, but what players have saved would have to be moved there.
+2. **Should each bird be saved by itself?** All are in one text. If two tabs save within a few
+   milliseconds, one change may be lost. If that text is cut short, every bird starts over with no
+   notice, and the text is kept under "feathers.unread". A record for each bird would confine both to
+   one bird, and would also mean moving what's saved.
+3. **Should "Start this one over" ask first?** It doesn't. Undo brings the work back, but only until a
+   reload or a change of bird.
+4. **May two birds have the same answer?** The first 1,000 bees have 138 answers between them, and the
+   first repeat is no. 20. Among the ruby-throats it's no. 47. Avoiding that would change the puzzles
+   that links and saved work name.
+5. **May the welcome give away a puzzle?** It shows the answer to the fiery-throated no. 2027.
+6. **Should a mistyped link say so?** It quietly opens the last bird that was played.
+
 ## How to play
 
 - **Turn the head** by picking a flower, by dragging sideways, or with Q and E. The counts round the
@@ -21,8 +39,12 @@ It's written in Stet, whose pages are experimental. It has been tried only in Ch
 - **Hint** (H) explains the next step, or points out a wrong feather.
 
 There are five species, of 7 to 37 feathers, and as many numbered birds of each as you like. Your work
-is kept in the browser, and the address names the bird, so you can send it to a friend. If one bird's
-saved work is damaged, only that bird starts over.
+is kept in the browser, and the list of birds leads back to any that you've left unfinished. The address
+names the bird, so you can send it to a friend. If one bird's saved entry makes no sense, only that bird
+starts over.
+
+Tabs share their work. Undo lasts until another tab changes the same bird's feathers. A tab that has
+missed such a change ignores a press that would alter it, and shows it instead.
 
 ## The rules
 
@@ -53,7 +75,8 @@ nothing is proved to end, or never to panic.
 - The flashing and touching rules are as stated above, and the head stops at either end.
 - For any widths of tiers, each row runs straight from edge to edge, and each feather is in exactly one
   row of each direction. A feather touches just those that are next to it along its rows.
-- In the picture at rest, a feather's glow is full if it flashes, and otherwise nothing.
+- The glow that a feather fades toward is full if it flashes, and otherwise nothing. That it gets there
+  is only tested.
 
 **The puzzle**
 
@@ -77,7 +100,8 @@ nothing is proved to end, or never to panic.
 
 - There's a hint exactly when the throat isn't finished, and a mistake comes before any other.
 - A hint never blames a feather that's right, and never rules out a true tilt. A step rules out only
-  what its one count, turn or neighbor does, given what the player has marked.
+  what its one count, turn or neighbor does, given what the player has marked. That the page outlines
+  the hint's feather is only tested.
 - Taking a hint writes its conclusions, or erases the mistake, and changes no other feather.
 - Each hint that's taken brings the throat nearer to the answer, so hints alone finish any sheet.
 
@@ -91,8 +115,9 @@ nothing is proved to end, or never to panic.
   it should. A plain search also confirms that some of the smaller puzzles have one solution.
 - That a bird keeps its puzzle. The shape, the answer and the visible counts are pinned for 15 birds of
   each species.
-- That saved work reads back, that a damaged entry costs no other, and that a tab which missed
-  another's save doesn't erase it.
+- That saved work reads back, that a damaged entry costs no other, that the list of birds has all
+  unfinished work, and that a tab which missed another's save doesn't erase it.
+- What choosing a tilt or a note does to a feather, and Undo.
 - Which of the possible steps a hint picks, and its wording.
 - Where the feathers and badges are placed, and all that the page shows and does. Tests in Chromium play
   by mouse, touch and keys, in two tabs and on a phone's screen, and read back the notebook, the messages
@@ -100,8 +125,6 @@ nothing is proved to end, or never to panic.
   been tried with DejaVu Sans and Liberation Sans as the system's font.
 
 The bird itself was checked by eye.
-
-If two tabs save within a few milliseconds of each other, one change may be lost.
 
 ## The code
 

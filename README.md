@@ -12,7 +12,7 @@ It's written in Stet, whose pages are experimental. It has been tried only in Ch
 
 ## Questions for the owner
 
-The brief doesn't settle these. Each was tried, and is as described.
+The brief doesn't settle these, so each says what the page does today.
 
 1. **Should saved work outlast a crash?** A browser that's killed can lose up to a minute of it. Stet's
    `:unsent` storage would keep it, but what players have saved would have to be moved there.

@@ -10,24 +10,6 @@ out every tilt. The finished throat shimmers as it follows your pointer.
 
 It's written in Stet, whose pages are experimental. It has been tried only in Chromium.
 
-## Questions for the owner
-
-The brief doesn't settle these, so each says what the page does today.
-
-1. **Should saved work outlast a crash?** A browser that's killed can lose up to a minute of it. Stet's
-   `:unsent` storage would keep it, but what players have saved would have to be moved there.
-2. **Should each bird be saved by itself?** All are in one text. If two tabs save within a few
-   milliseconds, one change may be lost. If that text is cut short, every bird starts over with no
-   notice, and the text is kept under "feathers.unread". A record for each bird would confine both to
-   one bird, and would also mean moving what's saved.
-3. **Should "Start this one over" ask first?** It doesn't. Undo brings the work back, but only until a
-   reload or a change of bird.
-4. **May two birds have the same answer?** The first 1,000 bees have 138 answers between them, and the
-   first repeat is no. 20. Among the ruby-throats it's no. 47. Avoiding that would change the puzzles
-   that links and saved work name.
-5. **May the welcome give away a puzzle?** It shows the answer to the fiery-throated no. 2027.
-6. **Should a mistyped link say so?** It quietly opens the last bird that was played.
-
 ## How to play
 
 - **Turn the head** by picking a flower, by dragging sideways, or with Q and E. The counts round the
@@ -43,8 +25,17 @@ is kept in the browser, and the list of birds leads back to any that you've left
 names the bird, so you can send it to a friend. If one bird's saved entry makes no sense, only that bird
 starts over.
 
-Tabs share their work. Undo lasts until another tab changes the same bird's feathers. A tab that has
-missed such a change ignores a press that would alter it, and shows it instead.
+If the address has `bird` or `no`, but they don't name a bird, the page says "That link doesn’t name a
+bird." It opens what it would with no link, and doesn't guess what was meant.
+
+"Start this one over" asks first, and says how many feathers are set. Keeping the work changes nothing,
+and starting over is one step for Undo. If another tab changes that bird's feathers meanwhile, the
+question closes and nothing is erased.
+
+Tabs share their work. Undo lasts until a reload, a change of bird, or another tab's change to the same
+bird's feathers. A tab that has missed such a change ignores a press that would alter it, and shows it
+instead. All birds are in one saved text, so if two tabs save within a few milliseconds, one change may
+be lost.
 
 ## The rules
 
@@ -63,6 +54,8 @@ The brief leaves some things open, and these are the choices made here:
 - "Force" means more than having one solution. The answer has to follow by single steps, each from one
   count, one row's counts in neighboring poses, or one touching feather.
 - The shimmer keeps to whole poses too. A feather fades between lit and black for a moment after a turn.
+- Birds may share an answer. The first 1,000 bees have 138 between them.
+- The welcome shows the answer to the fiery-throated no. 2027.
 
 ## What's proved
 

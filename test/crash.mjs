@@ -1,13 +1,25 @@
 #!/usr/bin/env node
 // Kills a real browser, and looks at what the next visit shows.
+import assert from "node:assert/strict";
 import { test } from "node:test";
 import { setTimeout as sleep } from "node:timers/promises";
 import { Browser } from "./support/chromium.mjs";
 
-test("a feather that was set 8 seconds before a crash is there on the next visit", async (context) => {
+async function startBrowser(context) {
   const browser = new Browser();
   await browser.start();
   context.after(() => browser.kill());
+  return browser;
+}
+
+async function crash(browser, delay = 1000) {
+  await sleep(delay);
+  await browser.kill();
+  await browser.start();
+}
+
+test("a feather that was set 8 seconds before a crash is there on the next visit", async (context) => {
+  const browser = await startBrowser(context);
   await browser.visit("/");
   await browser.click("Set your first throat");
 
@@ -15,10 +27,81 @@ test("a feather that was set 8 seconds before a crash is there on the next visit
   await sleep(6000);
   await browser.press("4");
   await browser.shows("1 of 7 feathers set");
-  await sleep(8000);
-  await browser.kill();
-
-  await browser.start();
+  await crash(browser, 8000);
   await browser.visit("/");
   await browser.shows("1 of 7 feathers set");
 });
+
+// Leaves text on disk where earlier versions of the page kept their work.
+async function saveAsBefore(browser, text) {
+  await browser.visit("/licenses.txt");
+  await browser.shows("License");
+  await browser.evaluate(`localStorage.setItem("feathers", ${JSON.stringify(text)})`);
+  await browser.quit();
+  await browser.start();
+}
+
+const firstBee = { species: "bee", number: 1 };
+const wrongStart = { bird: firstBee, sheet: { marks: [{ tilt: 1 }, {}, {}, {}, {}, {}, {}] } };
+
+// Each of these ends with the first bee open, and its first feather selected.
+const pasts = {
+  "a first visit": async (browser) => {
+    await browser.visit("/");
+    await browser.click("Set your first throat");
+  },
+  "a later visit": async (browser) => {
+    await pasts["a first visit"](browser);
+    await browser.press("1");
+    await browser.quit();
+    await browser.start();
+    await browser.visit("/");
+  },
+  "the first visit since an earlier version's save": async (browser) => {
+    await saveAsBefore(browser, JSON.stringify({ last_opened: firstBee, entries: [wrongStart] }));
+    await browser.visit("/");
+  },
+};
+
+// All that the page says of the open bird, and then of every other.
+async function everything(browser) {
+  await browser.click("hummingbird");
+  const text = await browser.shows("Choose a bird");
+  await browser.click("Close");
+  return text;
+}
+
+for (const [past, begin] of Object.entries(pasts)) {
+  test(`every kind of work outlasts a crash during ${past}, and another after it`, async (context) => {
+    const browser = await startBrowser(context);
+    await begin(browser);
+    await browser.shows("Line 1, feather 1");
+    await browser.press("4 ArrowRight 2 ArrowDown 1 ArrowLeft 3 ArrowLeft 5 ArrowDown 4 ArrowRight 2");
+    await browser.shows("Every feather is in its place");
+
+    // A bird that's under way, and then a note, a tilt and a pose on the last one opened.
+    await browser.visit("/?bird=costas&no=812");
+    await browser.shows("0 of 27 feathers set");
+    await browser.press("3");
+    await browser.visit("/?bird=ruby&no=5");
+    await browser.shows("0 of 12 feathers set");
+    await browser.press("ArrowRight 4 ArrowLeft n 2 n e q");
+    await browser.shows("noted as 2", "1 of 12 feathers set");
+    const before = await everything(browser);
+    assert.match(before, /1 finished.*1 of 27 feathers set · no. 812/s);
+
+    await crash(browser);
+    await browser.visit("/");
+    await browser.shows("noted as 2", "no. 5");
+    assert.equal(await everything(browser), before);
+
+    // The visit after a crash may come by a link, whose bird is then the last one opened.
+    await browser.press("5");
+    await crash(browser);
+    await browser.visit("/?bird=costas&no=812");
+    await browser.shows("1 of 27 feathers set");
+    await browser.visit("/");
+    await browser.shows("1 of 27 feathers set");
+    assert.match(await everything(browser), /2 of 12 feathers set · no. 5/);
+  });
+}

@@ -5,7 +5,7 @@ the head is turned its way. You're told how many feathers flash along each curve
 out every tilt. The finished throat shimmers as it follows your pointer.
 
     stet run --watch    # serves it at http://127.0.0.1:8080
-    stet test           # needs Node 22.15 or later, and Chromium
+    stet test           # needs Node 22.15 or later, and Chromium. Add --scripts for the crash test
     stet release        # writes the site to site/dist
 
 It's written in Stet, whose pages are experimental. It has been tried only in Chromium.
@@ -22,8 +22,7 @@ It's written in Stet, whose pages are experimental. It has been tried only in Ch
 
 There are five species, of 7 to 37 feathers, and as many numbered birds of each as you like. Your work
 is kept in the browser, and the list of birds leads back to any that you've left unfinished. The address
-names the bird, so you can send it to a friend. If one bird's saved entry makes no sense, only that bird
-starts over.
+names the bird, so you can send it to a friend.
 
 If the address has `bird` or `no`, but they don't name a bird, the page says "That link doesn’t name a
 bird." It opens what it would with no link, and doesn't guess what was meant.
@@ -31,6 +30,18 @@ bird." It opens what it would with no link, and doesn't guess what was meant.
 "Start this one over" asks first, and says how many feathers are set. Keeping the work changes nothing,
 and starting over is one step for Undo. If another tab changes that bird's feathers meanwhile, the
 question closes and nothing is erased.
+
+## Saved work
+
+Saved work outlasts a crash, apart from a move in the last moment before it. What the crash took comes
+back just after the page opens, so older work or the welcome may show for an instant, and a move made in
+that instant is lost.
+
+Earlier versions of the page saved in another place. All of that is carried over once, and is then left
+as it is and never read again. So it goes on taking up some of the browser's 5 MB, and it's what a
+rollback would show. Moves made later in a tab that still runs an earlier version aren't carried over.
+
+If one bird's saved entry makes no sense, only that bird starts over.
 
 Tabs share their work. Undo lasts until a reload, a change of bird, or another tab's change to the same
 bird's feathers. A tab that has missed such a change ignores a press that would alter it, and shows it
@@ -100,7 +111,8 @@ nothing is proved to end, or never to panic.
 
 **Saved work**
 
-- Putting one bird's work in the journal leaves every other bird's as it was.
+- Putting one bird's work in the journal leaves every other bird's as it was, and recording which bird
+  is open changes no work.
 
 ## What's only tested
 
@@ -110,6 +122,9 @@ nothing is proved to end, or never to panic.
   each species.
 - That saved work reads back, that a damaged entry costs no other, that the list of birds has all
   unfinished work, and that a tab which missed another's save doesn't erase it.
+- That an earlier version's save is carried over, and never brings back work that has since changed.
+- That work outlasts a crash. test/crash.mjs kills a real Chromium, a second or more after the last
+  move. A power cut hasn't been tried, and nor has a real phone.
 - What choosing a tilt or a note does to a feather, and Undo.
 - Which of the possible steps a hint picks, and its wording.
 - Where the feathers and badges are placed, and all that the page shows and does. Tests in Chromium play

@@ -21,14 +21,34 @@ pub var hint: Hint? = none
 // The sheet that the history leads to, and that the hint is about.
 var known_sheet: Sheet? = none
 
-live saved =
-  storage.slot("feathers", Journal {}, from_text: read_journal, on.outside_change: hear_other_tab())
+// `:unsent` is the area that outlasts a crash.
+live saved = storage.slot(
+  "feathers",
+  Journal {},
+  from_text: read_journal,
+  area: :unsent,
+  on.outside_change: hear_outside_change(),
+)
 
-pub var bird = bird_in_address()
-  else @saved.value.last_opened
-  else Bird { species: :bee, number: 1 }
+// What earlier versions saved. It's left as it is, and counts only until `saved` has any text.
+var earlier_text = Storage.get(:local, "feathers")
 
-pub var is_welcoming = @saved.value == Journal {}
+pub live journal = @saved.found else stand_in()
+
+fn stand_in() -> Journal {
+  if @saved.is_unreadable { return Journal {} }
+  text = @earlier_text else return Journal {}
+  read_journal(text) else Journal {}
+}
+
+var linked_bird = bird_in_address()
+live starting_bird = @linked_bird else @journal.last_opened else Bird { species: :bee, number: 1 }
+
+// When the page opened, for as long as the player hasn't done anything that's saved.
+var untouched_since: Moment? = none
+
+pub var bird = @starting_bird
+pub var is_welcoming = @journal.is_empty()
 pub var pose: Pose = facing_forward
 pub var selected: Feather = 0
 
@@ -38,7 +58,6 @@ var is_led = false
 // While this is on, choosing a tilt only makes a note of it.
 pub var is_noting = false
 
-pub live journal = @saved.value
 pub live puzzle = set_puzzle(@bird)
 live entry = @journal.entry_for(@bird)
 live layout = Layout.of(@puzzle.clues.patch)
@@ -63,9 +82,16 @@ live puzzle_scene = Scene {
   overlay: Overlay.of(@puzzle.clues, @sheet, @pose, @selected).citing(@hint),
 }
 
+task arrive {
+  resume()
+  @untouched_since = Clock.now()
+}
+
 // A returning player's bird goes into the address at once.
-task name_the_bird {
-  if not @is_welcoming { open(@bird) }
+fn resume() {
+  if @journal.is_empty() { return }
+  @is_welcoming = false
+  open(@starting_bird)
 }
 
 // A bird on show looks from flower to flower until the player turns it.
@@ -101,12 +127,14 @@ fn bird_in_address() -> Bird? {
 
 // The address names the bird, so that it can be sent to a friend.
 pub fn open(next: Bird) {
+  catch_up()
   if next != @bird {
     (@bird, @pose, @selected, @is_noting) = (next, facing_forward, 0, false)
     forget_past()
   }
 
-  @saved.change(it => it.last_opened = next)
+  now = Clock.now()
+  @saved.change(it => it.open(next, now))
   router.replace("?bird={next.species.name}&no={next.number}")
 }
 
@@ -115,18 +143,28 @@ fn forget_past() {
   @hint = none
 }
 
-// If another tab has changed this sheet, Undo or an old hint would erase its work.
-fn hear_other_tab() {
+fn hear_outside_change() {
+  // If another tab has changed this sheet, Undo or an old hint would erase its work.
   if @known_sheet != @sheet { forget_past() }
+
+  // What a crash took comes back just after the page opens. Its bird was opened before this visit,
+  // unlike one that another tab has just opened.
+  if @untouched_since is some(arrival) and @journal.opened_at < arrival { resume() }
 }
 
-// A frozen tab misses other tabs' saves. This comes before each change, which would erase them.
-fn catch_up() { @saved.read_again() }
+// This comes before each change, which would otherwise erase what the tab missed while it was
+// frozen, or what an earlier version saved.
+fn catch_up() {
+  @untouched_since = none
+  @saved.read_again()
+  if @saved.found is none { @saved.set(@journal) }
+}
 
 fn save(changed: Entry) {
+  now = Clock.now()
   @saved.change(it => {
     it.put(changed)
-    it.last_opened = changed.bird
+    it.open(changed.bird, now)
   })
 }
 

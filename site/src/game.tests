@@ -1,6 +1,7 @@
-import test_tabs { css, open_blank_tab, wait }
+import test_tabs { css, wait }
 import ./player {
   chosen_tilts, drawn_feathers, open_game, set_feather, shows_pose, solve_first_bird, status,
+  visit_with,
 }
 
 with test_tabs
@@ -103,7 +104,7 @@ test "a tab that slept through another's work on its bird doesn't erase it" {
   others = `{"last_opened":{"species":"bee","number":1},"entries":[{`
     + `"bird":{"species":"bee","number":1},"sheet":{"marks":[{},{},{},{},{},{},{"tilt":2}]}}]}`
 
-  tab.store(:local, "feathers", others, is_heard: false)
+  tab.store(:unsent, "feathers", others, is_heard: false)
   (button, looks) = each(
     ("Pose 5", "??????*"),
     ("Tilt 2", "?*????*"),
@@ -128,7 +129,7 @@ test "the game goes on if nothing can be saved" {
 test "a saved sheet of the wrong size is set aside" {
   tab = open_game()
   tab.store(
-    :local,
+    :unsent,
     "feathers",
     `{"entries":[{"bird":{"species":"bee","number":1},"sheet":{"marks":[{"tilt":4}]}}]}`,
   )
@@ -144,15 +145,12 @@ const good_entry =
 test "a saved sheet of the wrong size doesn't cost the work on another bird" {
   opening = each("", `"last_opened":{"species":"bee","number":1},`)
   damaged = "\{{opening}\"entries\":[{short_entry},{good_entry}]}"
-  tab = open_blank_tab()
-  tab.store(:local, "feathers", damaged)
-  tab.visit("/")
-  tab.set_frame_rate(4)
+  tab = visit_with(:unsent, damaged)
   expect not tab.is_visible("Set your first throat") and status(tab) == "0 of 7 feathers set"
 
   // The good entry outlasts a save, and the damaged one can still be recovered by hand.
   set_feather(tab, 6, 2)
   tab.visit("/?bird=bee&no=2")
   expect drawn_feathers(tab) == "*??????" and chosen_tilts(tab) == ["4"]
-  expect tab.stored(:local, "feathers.replaced") == damaged
+  expect tab.stored(:unsent, "feathers.replaced") == damaged
 }

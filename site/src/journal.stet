@@ -14,7 +14,12 @@ pub data Entry is Json {
   is_replay: Bool = false,
 } where sheet.marks.size == feather_count(bird.species)
 
-pub data Journal is Json { last_opened: Bird? = none, entries: List<Entry> = [] }
+// `opened_at` is when `last_opened` last changed.
+pub data Journal is Json {
+  last_opened: Bird? = none,
+  opened_at: Moment = Moment.epoch(),
+  entries: List<Entry> = [],
+}
 
 // A saved journal whose parts haven't been read yet.
 data Unread is Json { last_opened: RawJson? = none, entries: List<RawJson> = [] }
@@ -34,6 +39,14 @@ fn salvage(text: Str) -> Journal? {
     },
     entries: unread.entries.filter_map(entry => json.try_decode<Entry>(entry.text())),
   }
+}
+
+pub fn Journal.is_empty(self) -> Bool { @last_opened is none and @entries.is_empty() }
+
+pub fn Journal.open(edit self, bird: Bird, now: Moment) {
+  claim @last_opened == bird and @entries == old @entries
+
+  if @last_opened != bird { (@last_opened, @opened_at) = (bird, now) }
 }
 
 pub fn Journal.entry_for(self, bird: Bird) -> Entry {

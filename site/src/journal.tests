@@ -17,9 +17,10 @@ test "the next bird is the first of its species that isn't finished" {
 
 test "a journal reads back as it was saved" (
   last_opened: Bird?,
+  opened_at: Moment,
   work: List<(Bird, Mark, List<Pose>, Bool, Bool)>,
 ) {
-  var journal = Journal { last_opened }
+  var journal = Journal { last_opened, opened_at }
   for (bird, mark, seen_poses, was_finished, is_replay) in work {
     sheet = Sheet { marks: List.filled(feather_count(bird.species), mark) }
     journal.put(Entry { bird, sheet, seen_poses, was_finished, is_replay })

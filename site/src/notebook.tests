@@ -73,7 +73,7 @@ test "however a bird comes off show, the notebook shows only the pose that it ha
   match way {
     0 => tab.click("Set your first throat")
     1 => tab.click("Another like this one")
-    2 => tab.store(:local, "feathers", blank)
+    2 => tab.store(:unsent, "feathers", blank)
     else => for button in ["Choose a bird", "Start this one over"] { tab.click(button) }
   }
 

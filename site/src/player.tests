@@ -1,5 +1,5 @@
 // The steps that the page's tests share.
-import test_tabs { BrowserTab, TestColor, css, open_blank_tab, role, wait }
+import test_tabs { BrowserTab, TabStorageArea, TestColor, css, open_blank_tab, role, wait }
 import ./rules/patch { Feather, Patch }
 import ./rules/species { Species, tiers_of }
 import ./rules/tilt { Pose, Tilt }
@@ -18,6 +18,18 @@ pub fn open_game(address: Str = "/") -> BrowserTab {
   tab.visit(address)
   tab.set_frame_rate(4)
   if tab.is_visible("Set your first throat") { tab.click("Set your first throat") }
+  tab
+}
+
+// The page saves in :unsent, and earlier versions saved in :local.
+pub fn visit_with(area: TabStorageArea, saved: Str, address: Str = "/") -> BrowserTab {
+  tab = open_blank_tab()
+
+  // A test can reach :unsent only through a page. The welcome saves nothing.
+  if area == :unsent { tab.visit("/") }
+  tab.store(area, "feathers", saved, is_heard: false)
+  tab.visit(address)
+  tab.set_frame_rate(4)
   tab
 }
 

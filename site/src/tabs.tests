@@ -12,7 +12,7 @@ with test_tabs
 const first_bird = Bird { species: :bee, number: 1 }
 
 fn saved_journal(tab: BrowserTab) -> Journal {
-  text = tab.stored(:local, "feathers") else panic("the game has saved")
+  text = tab.stored(:unsent, "feathers") else panic("the game has saved")
   read_journal(text) else panic("the game saves what it can read")
 }
 
@@ -41,7 +41,7 @@ fn run_errand(tab: BrowserTab, errand: Errand, is_heard: Bool) {
   }
 
   journal.put(entry)
-  tab.store(:local, "feathers", json.encode(journal), is_heard: is_heard)
+  tab.store(:unsent, "feathers", json.encode(journal), is_heard: is_heard)
 }
 
 test "Undo, Redo and a hint last until another tab changes this very sheet" {
@@ -95,11 +95,11 @@ test "nothing that's pressed changes work that the tab hasn't yet shown" {
   }
 
   for buttons in presses {
-    tab.store(:local, "feathers", json.encode(shown))
+    tab.store(:unsent, "feathers", json.encode(shown))
 
     // These leave a step to undo, and the sheet as it was.
     for key in ["4", "4"] { tab.press(key) }
-    tab.store(:local, "feathers", json.encode(Journal { entries: [unseen] }), is_heard: false)
+    tab.store(:unsent, "feathers", json.encode(Journal { entries: [unseen] }), is_heard: false)
     for button in buttons { tab.click(button) }
     expect saved_journal(tab).entry_for(first_bird).sheet == unseen.sheet
 

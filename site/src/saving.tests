@@ -1,0 +1,94 @@
+// What a visit begins from: an earlier version's save, or what a crash had taken.
+import test_tabs { BrowserTab, css, open_blank_tab, wait }
+import ./player { chosen_tilts, click_at, layout_of, open_game, status, visit_with }
+
+with test_tabs
+
+// The page wrote this while it still saved in :local. The first bee is finished, and Costa's no.
+// 812 has two tilts, a note and a second pose.
+const earlier_save = `{"last_opened":{"species":"costas","number":812},"entries":[`
+  + `{"bird":{"species":"bee","number":1},"sheet":{"marks":[`
+  + [4, 2, 5, 3, 1, 4, 2].map(tilt => "\{\"tilt\":{tilt},\"notes\":\{\"bits\":0}}").join(",")
+  + `]},"seen_poses":[3],"was_finished":true,"is_replay":false},`
+  + `{"bird":{"species":"costas","number":812},"sheet":{"marks":[`
+  + `{"tilt":2,"notes":{"bits":0}},{"tilt":3,"notes":{"bits":0}},{"notes":{"bits":16}}`
+  + `,{"notes":{"bits":0}}`.repeat(24)
+  + `]},"seen_poses":[3,4],"was_finished":false,"is_replay":false}]}`
+
+fn bird_name(tab: BrowserTab) -> Text { tab.texts(css(".bird-name")).join("") }
+
+fn erase_two_feathers(tab: BrowserTab) {
+  for key in ["backspace", "right", "backspace"] { tab.press(key) }
+}
+
+test "all that an earlier version saved is there, before and after it's saved afresh" {
+  tab = visit_with(:local, earlier_save)
+  for _ in 0..2 {
+    expect not tab.is_visible("Set your first throat") and tab.count(css(".toast")) == 0
+    expect bird_name(tab) == "Costa’s hummingbird no. 812" and status(tab) == "2 of 27 feathers set"
+    expect chosen_tilts(tab) == ["2"] and tab.count(css("[aria-label='Not read yet']")) == 9
+    click_at(tab, layout_of(:costas).feathers[2])
+    expect tab.texts(css("#selection")) == ["Line 1, feather 3: noted as 5"]
+    tab.click("Choose a bird")
+    expect tab.texts(css(".choice"))[0].ends_with("no. 2 1 finished")
+
+    tab.store(:local, "feathers", none)
+    tab.visit("/")
+  }
+}
+
+test "an earlier version's birds are kept if the first visit is by a link" {
+  tab = visit_with(:local, earlier_save, "/?bird=costas&no=7")
+  tab.click("Tilt 3")
+  tab.reload()
+  tab.click("Choose a bird")
+  expect tab.has_text(css("dialog"), "2 of 27 feathers set · no. 812")
+}
+
+test "an earlier version's save never brings back work that has since been changed" {
+  tab = visit_with(:local, earlier_save)
+  erase_two_feathers(tab)
+  tab.reload()
+  expect status(tab) == "0 of 27 feathers set"
+
+  // Nor does it stand in for a newer text that can't be read.
+  tab.store(:unsent, "feathers", "\{")
+  tab.visit("/?bird=costas&no=812")
+  tab.click("Set your first throat")
+  expect status(tab) == "0 of 27 feathers set" and tab.stored(:local, "feathers") == earlier_save
+}
+
+test "an earlier version's work can be played on while there's no room to save it afresh" {
+  tab = open_blank_tab()
+  tab.store(:local, "feathers", earlier_save)
+  tab.set_storage_full(true)
+  tab.visit("/")
+  tab.set_frame_rate(4)
+  expect status(tab) == "2 of 27 feathers set"
+  erase_two_feathers(tab)
+  expect status(tab) == "0 of 27 feathers set"
+
+  tab.set_storage_full(false)
+  tab.click("Tilt 3")
+  tab.reload()
+  tab.click("Choose a bird")
+  expect status(tab) == "1 of 27 feathers set" and tab.texts(css(".badge")) == ["1 finished"]
+}
+
+test "work that comes back after a crash leads to its last bird, unless a link names another" {
+  (address, name) =
+    each(("/", "Costa’s hummingbird no. 812"), ("/?bird=bee&no=5", "Bee hummingbird no. 5"))
+
+  tab = visit_with(:unsent, each(`{}`, `{"last_opened":{"species":"bee","number":3}}`), address)
+  tab.store(:unsent, "feathers", earlier_save)
+  expect bird_name(tab) == name
+  tab.visit("/")
+  expect bird_name(tab) == name
+}
+
+test "a tab that has only just opened doesn't follow another to its bird" {
+  tab = visit_with(:local, earlier_save)
+  wait(each(0ms, 1s))
+  open_game("/?bird=ruby&no=5").click("Tilt 5")
+  expect bird_name(tab) == "Costa’s hummingbird no. 812"
+}

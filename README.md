@@ -41,7 +41,10 @@ Earlier versions of the page saved in another place. All of that is carried over
 as it is and never read again. So it goes on taking up some of the browser's 5 MB, and it's what a
 rollback would show. Moves made later in a tab that still runs an earlier version aren't carried over.
 
-If one bird's saved entry makes no sense, only that bird starts over.
+If any saved work can't be read, every visit says "Some of your saved work couldn’t be read." until the
+player has changed a tilt or a note. If one bird's entry makes no sense, only that bird starts over. Text
+that can't be read at all is copied to "feathers.unread" at the next save, or left in place if an earlier
+version saved it. Damage that still reads as a journal, such as one tilt turned to another, isn't noticed.
 
 Tabs share their work. Undo lasts until a reload, a change of bird, or another tab's change to the same
 bird's feathers. A tab that has missed such a change ignores a press that would alter it, and shows it
@@ -122,6 +125,7 @@ nothing is proved to end, or never to panic.
   each species.
 - That saved work reads back, that a damaged entry costs no other, that the list of birds has all
   unfinished work, and that a tab which missed another's save doesn't erase it.
+- That work which can't be read is reported until the next move.
 - That an earlier version's save is carried over, and never brings back work that has since changed.
 - That work outlasts a crash. test/crash.mjs kills a real Chromium, a second or more after the last
   move. A power cut hasn't been tried, and nor has a real phone.

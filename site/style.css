@@ -89,4 +89,8 @@ aside h2 { font-size: 1.1rem; font-weight: 500 }
   h1 { font-size: 1.15rem }
   .caption { margin: 0.4rem 0.6rem; font-size: 0.8rem }
   aside { gap: 0.8rem; padding: 0.6rem 0.75rem 1.5rem; overflow: visible }
+
+  /* A notice covers the title, and not the buttons. */
+  .toasts { --toasts-inset: 0 0 auto 0; width: auto; gap: 0.2rem; padding: 0.15rem 0.4rem }
+  .toast { padding-block: 0.2rem; font-size: 0.8rem; line-height: 1.2 }
 }

@@ -61,6 +61,12 @@ const pasts = {
     await saveAsBefore(browser, JSON.stringify({ last_opened: firstBee, entries: [wrongStart] }));
     await browser.visit("/");
   },
+  "a visit that found the save cut short": async (browser) => {
+    await saveAsBefore(browser, `{"entries":[`);
+    await browser.visit("/");
+    await browser.shows("Some of your saved work couldn’t be read.");
+    await browser.click("Set your first throat");
+  },
 };
 
 // All that the page says of the open bird, and then of every other.

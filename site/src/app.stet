@@ -28,7 +28,14 @@ view Page() {
       }
     </aside>
     <toasts.ToastList/>
+    if game.journal.has_lost_work { <Notice text="Some of your saved work couldn’t be read."/> }
   </main>
+}
+
+// A toast that stays until it's dismissed or is no longer drawn. Only one that has a button can be
+// taken back like that.
+view Notice(text: Str) {
+  task show { _ = await toasts.show_with_button(text, "OK", kind: :warning, duration: 0s) }
 }
 
 view Playing() {

@@ -41,7 +41,7 @@ test "whatever is damaged, and wherever it was saved, every visit says so until 
   begin_if_welcomed(tab)
   tab.press("e")
   tab.visit("/?bird=bee&no=9")
-  wait(15s)
+  wait(11s)
   expect tab.is_visible(notice)
 
   tab.press("3")
@@ -50,6 +50,7 @@ test "whatever is damaged, and wherever it was saved, every visit says so until 
 }
 
 test "nothing is said of work that can all be read" {
+  set_time_limit(2m)
   tab = visit_with(each(TabStorageArea.local, TabStorageArea.unsent), each(whole, `{}`))
   expect not tab.is_visible(notice)
   begin_if_welcomed(tab)

@@ -33,12 +33,15 @@ live saved = storage.slot(
 // What earlier versions saved. It's left as it is, and counts only until `saved` has any text.
 var earlier_text = Storage.get(:local, "feathers")
 
-pub live journal = @saved.found else stand_in()
+pub live journal = if @saved.is_unreadable {
+  Journal { ..@saved.value, has_lost_work: true }
+} else {
+  @saved.found else earlier_journal()
+}
 
-fn stand_in() -> Journal {
-  if @saved.is_unreadable { return Journal {} }
+fn earlier_journal() -> Journal {
   text = @earlier_text else return Journal {}
-  read_journal(text) else Journal {}
+  read_journal(text) else Journal { has_lost_work: true }
 }
 
 var linked_bird = bird_in_address()
@@ -46,6 +49,9 @@ live starting_bird = @linked_bird else @journal.last_opened else Bird { species:
 
 // When the page opened, for as long as the player hasn't done anything that's saved.
 var untouched_since: Moment? = none
+
+// A move may be what finds that work was lost, and mustn't end a notice that hasn't been shown.
+var is_loss_shown = false
 
 pub var bird = @starting_bird
 pub var is_welcoming = @journal.is_empty()
@@ -92,6 +98,12 @@ fn resume() {
   if @journal.is_empty() { return }
   @is_welcoming = false
   open(@starting_bird)
+}
+
+task show_loss {
+  restart on @journal.has_lost_work
+
+  @is_loss_shown = @journal.has_lost_work
 }
 
 // A bird on show looks from flower to flower until the player turns it.
@@ -153,11 +165,12 @@ fn hear_outside_change() {
 }
 
 // This comes before each change, which would otherwise erase what the tab missed while it was
-// frozen, or what an earlier version saved.
+// frozen, what an earlier version saved, or the fact that work was lost.
 fn catch_up() {
   @untouched_since = none
   @saved.read_again()
-  if @saved.found is none { @saved.set(@journal) }
+  if @saved.found is none or @saved.is_unreadable { @saved.set(@journal) }
+  @earlier_text = none
 }
 
 fn save(changed: Entry) {
@@ -177,6 +190,8 @@ fn save_sheet(changed: Sheet) {
     was_finished: @entry.was_finished or finishes,
     is_replay: @entry.was_finished and not finishes,
   })
+
+  if @is_loss_shown { @saved.change(it => it.has_lost_work = false) }
 }
 
 pub fn turn_to(next: Pose) {

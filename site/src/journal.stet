@@ -14,11 +14,13 @@ pub data Entry is Json {
   is_replay: Bool = false,
 } where sheet.marks.size == feather_count(bird.species)
 
-// `opened_at` is when `last_opened` last changed.
+// `opened_at` is when `last_opened` last changed. `has_lost_work` is true from when some saved work
+// couldn't be read until the player's next move.
 pub data Journal is Json {
   last_opened: Bird? = none,
   opened_at: Moment = Moment.epoch(),
   entries: List<Entry> = [],
+  has_lost_work: Bool = false,
 }
 
 // A saved journal whose parts haven't been read yet.
@@ -38,6 +40,7 @@ fn salvage(text: Str) -> Journal? {
       none
     },
     entries: unread.entries.filter_map(entry => json.try_decode<Entry>(entry.text())),
+    has_lost_work: true,
   }
 }
 

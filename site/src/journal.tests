@@ -18,9 +18,10 @@ test "the next bird is the first of its species that isn't finished" {
 test "a journal reads back as it was saved" (
   last_opened: Bird?,
   opened_at: Moment,
+  has_lost_work: Bool,
   work: List<(Bird, Mark, List<Pose>, Bool, Bool)>,
 ) {
-  var journal = Journal { last_opened, opened_at }
+  var journal = Journal { last_opened, opened_at, has_lost_work }
   for (bird, mark, seen_poses, was_finished, is_replay) in work {
     sheet = Sheet { marks: List.filled(feather_count(bird.species), mark) }
     journal.put(Entry { bird, sheet, seen_poses, was_finished, is_replay })
@@ -44,7 +45,7 @@ test "a damaged entry is left out, and those on either side of it are kept" {
 
   entries = [json.encode(before), damaged, json.encode(after)].join(",")
   expect read_journal("\{\"last_opened\":{json.encode(after.bird)},\"entries\":[{entries}]}")
-    == Journal { last_opened: after.bird, entries: [before, after] }
+    == Journal { last_opened: after.bird, entries: [before, after], has_lost_work: true }
 }
 
 test "a last bird that makes no sense doesn't cost any work" {
@@ -54,11 +55,16 @@ test "a last bird that makes no sense doesn't cost any work" {
   }
 
   expect read_journal(json.encode(journal).replace("ruby", "dodo"))
-    == Journal { entries: journal.entries }
+    == Journal { entries: journal.entries, has_lost_work: true }
 }
 
 test "text that isn't a journal at all is unreadable" {
   expect read_journal(each("", "[]", `{"entries":7}`, `{"entries":[`)) is none
+}
+
+test "text that's cut short anywhere is unreadable, and never passes for less work" {
+  text = json.encode(Journal { entries: [finished(:bee, 1), finished(:bee, 2)] })
+  for size in 0..text.size { expect read_journal(text[..size]) is none }
 }
 
 test "text that an earlier version saved keeps its meaning" {

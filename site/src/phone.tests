@@ -1,0 +1,85 @@
+// What a phone's screen has to show at once.
+import test_tabs { BoundingBox, BrowserTab, css, wait }
+import ./player { layout_of, on_canvas, open_game, set_feather, status }
+import ./rules/species { Species }
+import ./scene/point { Point }
+
+with test_tabs
+
+data Phone { tab: BrowserTab, width: Int, height: Int }
+
+const sizes = [(390, 740), (320, 568)]
+
+fn open_phone(size: (Int, Int), address: Str) -> Phone {
+  tab = open_game(address)
+  tab.resize(size.0, size.1)
+  Phone { tab, width: size.0, height: size.1 }
+}
+
+// The part of the window that the largest throat takes up, with its counts.
+fn throat_box(tab: BrowserTab) -> BoundingBox {
+  layout = layout_of(:fiery)
+  centers = layout.feathers + layout.badges
+  (xs, ys) = (centers.map(center => center.x), centers.map(center => center.y))
+  margin = Point { x: 0.6, y: 0.6 } * layout.pitch
+  start = on_canvas(tab, Point { x: xs.min() else 0.0, y: ys.min() else 0.0 } - margin)
+  end = on_canvas(tab, Point { x: xs.max() else 0.0, y: ys.max() else 0.0 } + margin)
+  canvas = tab.bounding_box(css("canvas"))
+  BoundingBox {
+    x: canvas.x + start.x,
+    y: canvas.y + start.y,
+    width: end.x - start.x,
+    height: end.y - start.y,
+  }
+}
+
+// Whether the throat and all of these are wholly on the screen, and none covers another.
+fn Phone.shows_throat_with(self, selectors: [Text]) -> Bool {
+  boxes = selectors.flat_map(selector => @tab.bounding_boxes(css(selector))) + [throat_box(@tab)]
+  boxes.all(box => {
+    is_inside = box.x >= 0.0
+      and box.y >= 0.0
+      and box.x + box.width <= F64(@width)
+      and box.y + box.height <= F64(@height)
+
+    is_inside and boxes.count(other => other.overlaps(box)) == 1
+  })
+}
+
+// Whether there's only sky under the caption. Leaves are greener than that, and flowers brighter.
+fn is_caption_clear(tab: BrowserTab) -> Bool {
+  wait(2s)
+  (box, canvas) = (tab.bounding_box(css(".caption")), tab.bounding_box(css("canvas")))
+  for column in 0..=15 {
+    for line in 0..=15 {
+      x = box.x - canvas.x + box.width * F64(column) / 15.0
+      y = box.y - canvas.y + box.height * F64(line) / 15.0
+      color = tab.color_at(css("canvas"), x, y)
+      if color.g - color.b > 20 or color.r > 100 or color.b > color.g + 10 { return false }
+    }
+  }
+
+  true
+}
+
+test "a hint is on screen with the throat that it explains, and then the tilts are" {
+  set_time_limit(2m)
+  phone = open_phone(each(sizes), "/?bird=fiery&no=3")
+  phone.tab.click("Hint")
+  expect phone.shows_throat_with([".hint p", ".hint button"])
+  phone.tab.click("Mark it")
+  expect phone.shows_throat_with([".tilts button"])
+}
+
+test "a warning is on screen with the throat and the tilts" {
+  set_time_limit(2m)
+  phone = open_phone(each(sizes), "/?bird=fiery&no=3")
+  for feather, tilt in [1, 5] { set_feather(phone.tab, feather, tilt, :fiery) }
+  expect status(phone.tab) == "Touching feathers are over two steps apart."
+  expect phone.shows_throat_with([".progress p", ".tilts button"])
+}
+
+test "the words about picking a flower are clear of the leaves and flowers" {
+  set_time_limit(2m)
+  expect is_caption_clear(open_phone(each(sizes), "/?bird=fiery&no=3").tab)
+}

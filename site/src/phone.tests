@@ -1,14 +1,17 @@
 // What a phone's screen has to show at once.
-import test_tabs { BoundingBox, BrowserTab, css, wait }
-import ./player { layout_of, on_canvas, open_game, set_feather, status }
-import ./rules/species { Species }
+import json
+import test_tabs { BoundingBox, BrowserTab, css, open_tab, wait }
+import ./journal { Entry, Journal }
+import ./player { click_at, layout_of, on_canvas, open_game, set_feather, status, visit_with }
+import ./rules/sheet { Sheet }
+import ./rules/species { Bird }
 import ./scene/point { Point }
 
 with test_tabs
 
 data Phone { tab: BrowserTab, width: Int, height: Int }
 
-const sizes = [(390, 740), (320, 568)]
+const sizes: List<(Int, Int)> = [(390, 740), (320, 568)]
 
 fn open_phone(size: (Int, Int), address: Str) -> Phone {
   tab = open_game(address)
@@ -82,4 +85,68 @@ test "a warning is on screen with the throat and the tilts" {
 test "the words about picking a flower are clear of the leaves and flowers" {
   set_time_limit(2m)
   expect is_caption_clear(open_phone(each(sizes), "/?bird=fiery&no=3").tab)
+}
+
+const more_sizes = sizes + [(360, 640), (430, 932), (768, 1024)]
+
+type Ending = marked | left | feather_picked
+
+test "wherever the page was scrolled to, a hint and then the tilts come with the whole throat" {
+  set_time_limit(4m)
+
+  // This bird's first hint is of the longest kind.
+  phone = open_phone(each(more_sizes), "/?bird=fiery&no=13")
+  tab = phone.tab
+  for ending in Ending.all.reversed() {
+    tab.scroll_by(css("canvas"), 0.0, 2000.0)
+    tab.click("Hint")
+    expect tab.has_text(css(".hint p"), "That turn lights tilt 4 and darkens tilt 1")
+    expect phone.shows_throat_with([".progress p", ".hint p", ".hint button"])
+
+    // The player looks at the notebook.
+    tab.scroll_by(css(".hint"), 0.0, 2000.0)
+    match ending {
+      :marked => tab.click("Mark it")
+      :left => tab.click("Leave it to me")
+      :feather_picked => click_at(tab, layout_of(:fiery).feathers[36])
+    }
+
+    expect phone.shows_throat_with([".progress p", ".tilts button", ".tools button"])
+  }
+}
+
+test "a full, wrong throat is on screen with the longest warning, and with its hint" {
+  set_time_limit(2m)
+  bird = Bird { species: :fiery, number: 3 }
+  entry = Entry { bird, sheet: Sheet.filled_with(List.filled(37, 3)) }
+  tab = visit_with(:local, json.encode(Journal { last_opened: bird, entries: [entry] }))
+  for (width, height) in more_sizes {
+    tab.resize(width, height)
+    phone = Phone { tab, width, height }
+    expect status(tab) == "Counts in poses 1, 2, 3, 4 and 5 can’t be met."
+    expect phone.shows_throat_with([".progress p", ".tilts button", ".tools button"])
+    tab.click("Hint")
+    expect phone.shows_throat_with([".progress p", ".hint p", ".hint button"])
+    tab.click("Leave it to me")
+  }
+}
+
+test "every caption has only sky behind it" {
+  set_time_limit(3m)
+  tab = open_tab("/")
+  tab.set_frame_rate(4)
+  if each(false, true) { tab.click("Set your first throat") }
+  for (width, height) in more_sizes {
+    tab.resize(width, height)
+    expect is_caption_clear(tab)
+  }
+}
+
+test "a notice leaves the throat and the buttons clear" {
+  set_time_limit(2m)
+  (width, height) = each(sizes)
+  tab = visit_with(:local, `{"last_opened":{"species":"fiery","number":3},"entries":[7]}`)
+  tab.resize(width, height)
+  phone = Phone { tab, width, height }
+  expect phone.shows_throat_with([".toast", ".progress p", ".tilts button", ".tools button"])
 }

@@ -20,6 +20,9 @@ It's written in Stet, whose pages are experimental. It has been tried only in Ch
   rows as you see them. If a count rises from pose 2 to pose 3, its row must hold a 4.
 - **Hint** (H) explains the next step, or points out a wrong feather.
 
+On a phone that's held upright, the throat, the warning line and the tilt buttons are on one screen. A
+hint takes the place of the tilt buttons, and the page scrolls back to the throat when it begins or ends.
+
 There are five species, of 7 to 37 feathers, and as many numbered birds of each as you like. Your work
 is kept in the browser, and the list of birds leads back to any that you've left unfinished. The address
 names the bird, so you can send it to a friend.
@@ -131,6 +134,8 @@ nothing is proved to end, or never to panic.
   move. A power cut hasn't been tried, and nor has a real phone.
 - What choosing a tilt or a note does to a feather, and Undo.
 - Which of the possible steps a hint picks, and its wording.
+- That the throat is in view with a hint, a warning and the tilts, and that the captions are clear of the
+  vine, on five upright screens from 320 by 568 to 768 by 1024. A phone on its side has a desk's layout.
 - Where the feathers and badges are placed, and all that the page shows and does. Tests in Chromium play
   by mouse, touch and keys, in two tabs and on a phone's screen, and read back the notebook, the messages
   and the canvas. They read the counts, tilts, notes and poses off the canvas by their pixels, which has

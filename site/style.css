@@ -79,16 +79,19 @@ aside h2 { font-size: 1.1rem; font-weight: 500 }
 /* On a phone the controls go under the bird, and the page scrolls. */
 @media (max-width: 52rem) and (orientation: portrait) {
   main {
-    grid-template: "header" auto "stage" min(140vw, 100svh - 12rem) "aside" auto / minmax(0, 1fr);
+    grid-template: "header" 2.75rem "stage" min(140vw, 100svh - 13.6rem) "aside" auto / minmax(0, 1fr);
     align-content: start;
     height: auto;
     min-height: 100dvh;
   }
 
-  main > header { padding: 0.35rem 0.5rem 0.35rem 1rem }
+  main > header { padding: 0 0.5rem 0 1rem }
   h1 { font-size: 1.15rem }
-  .caption { margin: 0.4rem 0.6rem; font-size: 0.8rem }
-  aside { gap: 0.8rem; padding: 0.6rem 0.75rem 1.5rem; overflow: visible }
+  aside { gap: 0.8rem; padding: 0.4rem 0.75rem 1.5rem; overflow: visible }
+
+  /* The vine fills the top corners, so a caption goes beside the head, or else beside the tail. */
+  .caption { position: relative; top: 35%; margin: 0 0.6rem; font-size: 0.8rem }
+  .caption.on-show { top: -0.5rem; align-self: end; max-width: 26% }
 
   /* A notice covers the title, and not the buttons. */
   .toasts { --toasts-inset: 0 0 auto 0; width: auto; gap: 0.2rem; padding: 0.15rem 0.4rem }

@@ -39,6 +39,15 @@ view Notice(text: Str) {
 }
 
 view Playing() {
+  // A hint begins and ends with the throat in view. Only a phone's page scrolls, and a hint that's
+  // too long for its place pushes just the title and the flowers off the screen.
+  task show_throat {
+    restart on game.hint
+
+    Window.scroll("html", 0, 0)
+    if game.hint is not none { Window.scroll_into_view("hint") }
+  }
+
   <TiltPad/>
   if game.hint is some(hint) { <HintCard hint={hint}/> }
   <Progress/>

@@ -49,7 +49,16 @@
 .hint { padding: 0.75rem 0.9rem; border-inline-start: 3px solid var(--primary); border-radius: 4px; background: var(--card) }
 .hint p { font-size: 0.9rem }
 
+/* On a phone, the warning comes straight after the bird, and a hint takes the place of the tilts. */
 @media (max-width: 52rem) and (orientation: portrait) {
+  .progress { order: -2; gap: 0.2rem; margin-bottom: -0.6rem }
+  .progress p { font-size: 0.8rem }
+  .hint { order: -1; align-content: space-between; min-height: 8rem; gap: 0.35rem; padding: 0.45rem 0.6rem }
+  .hint > * { margin: 0 }
+  .hint p { font-size: 0.85rem; line-height: 1.35 }
+  .pad:has(~ .hint) > :is(h2, .tilts) { display: none }
+
+  .pad { gap: 0.35rem }
   .tilts button { height: 3.75rem }
   .pad h2 { margin: 0; font-size: 0.85rem }
   .tools button { padding: 0.3rem 0 }

@@ -82,7 +82,7 @@ view TiltButton(tilt: Tilt) {
 }
 
 pub view HintCard(hint: Hint) {
-  <section class="hint" aria-label="The next step">
+  <section id="hint" class="hint" aria-label="The next step">
     <p id="explanation">{words.explanation(hint, game.sheet)}</p>
     <div class="row">
       <button

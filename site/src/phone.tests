@@ -1,8 +1,8 @@
 // What a phone's screen has to show at once.
 import json
-import test_tabs { BoundingBox, BrowserTab, css, open_tab, wait }
+import test_tabs { BoundingBox, BrowserTab, css, open_blank_tab, open_tab, wait }
 import ./journal { Entry, Journal }
-import ./player { click_at, layout_of, on_canvas, open_game, set_feather, status, visit_with }
+import ./player { click_at, layout_of, on_canvas, set_feather, status, visit_with }
 import ./rules/sheet { Sheet }
 import ./rules/species { Bird }
 import ./scene/point { Point }
@@ -14,8 +14,13 @@ data Phone { tab: BrowserTab, width: Int, height: Int }
 const sizes: List<(Int, Int)> = [(390, 740), (320, 568)]
 
 fn open_phone(size: (Int, Int), address: Str) -> Phone {
-  tab = open_game(address)
+  // A touch screen has taller buttons.
+  tab = open_blank_tab()
+  tab.add_touch_screen()
   tab.resize(size.0, size.1)
+  tab.visit(address)
+  tab.set_frame_rate(4)
+  tab.click("Set your first throat")
   Phone { tab, width: size.0, height: size.1 }
 }
 

@@ -29,7 +29,7 @@ pub view Stage() {
     on.contextmenu={forget_press(event)}
   ></canvas>
   if game.scene.is_on_show {
-    <p class="caption">"The head follows your pointer."</p>
+    <p class="caption on-show">"The head follows your pointer."</p>
   } else if game.seen_poses.size == 1 {
     <p class="caption">"Pick a flower to turn the head."</p>
   }

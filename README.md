@@ -76,7 +76,7 @@ The brief leaves some things open, and these are the choices made here:
 
 ## What's proved
 
-`stet prove` proves these for every input. They're about values, and stop short of the page: that it
+`stet prove` proves these for every input. All but the last are about values, and stop short of the page: that it
 passes the right ones, and shows what comes back, is only tested. Apart from the search for a hint,
 nothing is proved to end, or never to panic.
 
@@ -119,6 +119,7 @@ nothing is proved to end, or never to panic.
 
 - Putting one bird's work in the journal leaves every other bird's as it was, and recording which bird
   is open changes no work.
+- The step that starts a bird over is taken only after the player has answered yes to a question.
 
 ## What's only tested
 
@@ -132,6 +133,8 @@ nothing is proved to end, or never to panic.
 - That an earlier version's save is carried over, and never brings back work that has since changed.
 - That work outlasts a crash. test/crash.mjs kills a real Chromium, a second or more after the last
   move. A power cut hasn't been tried, and nor has a real phone.
+- What the question of starting over says, that it closes when another tab changes the feathers, and that
+  a yes erases only the work that was shown.
 - What choosing a tilt or a note does to a feather, and Undo.
 - Which of the possible steps a hint picks, and its wording.
 - That the throat is in view with a hint, a warning and the tilts, and that the captions are clear of the

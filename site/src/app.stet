@@ -1,5 +1,6 @@
 // A puzzle in which the player sets the tilt of every feather on a hummingbird's throat.
 import site
+import widgets/dialog
 import widgets/toasts
 import ./controls { HintCard, Progress, TiltPad }
 import ./game
@@ -11,6 +12,9 @@ import ./showing { Finished, Welcome }
 import ./stage { Stage }
 
 const config = site.Config { base: "./" }
+
+// A bird is started over only once the player has agreed.
+claim before game.start_over(_) { dialog.confirm returned true }
 
 view Page() {
   <main class="dark" on.keydown={keys.press(event)}>
@@ -27,6 +31,7 @@ view Page() {
         if game.is_finished { <Finished/> } else { <Playing/> }
       }
     </aside>
+    <dialog.ConfirmDialog/>
     <toasts.ToastList/>
     if game.journal.has_lost_work { <Notice text="Some of your saved work couldn’t be read."/> }
   </main>

@@ -2,6 +2,7 @@
 import router
 import storage
 import extra/undo
+import widgets/dialog
 import ./journal { Entry, Journal, read_journal }
 import ./rules/hint { Hint, hint_for }
 import ./rules/patch { Feather }
@@ -12,13 +13,14 @@ import ./rules/species { Bird, BirdNumber, Species }
 import ./rules/tilt { Pose, Tilt, all_poses, facing_forward, turned }
 import ./scene/layout { Layout }
 import ./scene/scene { Overlay, Scene }
+import ./words
 
 var history = undo.History<Sheet>.new()
 
 // The hint that's showing. It goes when the sheet or the selection changes.
 pub var hint: Hint? = none
 
-// The sheet that the history leads to, and that the hint is about.
+// The sheet that the history leads to, and that the hint or the question of starting over is about.
 var known_sheet: Sheet? = none
 
 // `:unsent` is the area that outlasts a crash.
@@ -153,10 +155,11 @@ pub fn open(next: Bird) {
 fn forget_past() {
   @history.clear()
   @hint = none
+  ask_to_start_over.stop()
 }
 
 fn hear_outside_change() {
-  // If another tab has changed this sheet, Undo or an old hint would erase its work.
+  // If another tab has changed this sheet, Undo, an old hint or starting over would erase its work.
   if @known_sheet != @sheet { forget_past() }
 
   // What a crash took comes back just after the page opens. Its bird was opened before this visit,
@@ -235,8 +238,25 @@ pub fn choose(tilt: Tilt) {
 
 pub fn erase() { change_selected((edit mark) => mark.erase()) }
 
-pub fn start_over() {
-  change_sheet((edit changed) => changed = Sheet.blank(changed.marks.size))
+pub action ask_to_start_over() {
+  skip if running
+
+  shown = copy @sheet
+  @known_sheet = shown
+  agrees = await dialog.confirm(
+    "Start this bird over?",
+    detail: words.at_stake(shown),
+    accept: "Start over",
+    decline: "Keep my work",
+    is_destructive: true,
+  )
+
+  if agrees { start_over(shown) }
+}
+
+// A tab that missed another's save learns only now that the sheet isn't the one that it showed.
+pub fn start_over(shown: Sheet) {
+  change_sheet((edit changed) => if changed == shown { changed = Sheet.blank(shown.marks.size) })
 }
 
 pub fn undo_step() {

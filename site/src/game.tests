@@ -63,6 +63,7 @@ test "starting over can be undone" {
   set_feather(tab, 1, 2)
   tab.click("Choose a bird")
   tab.click("Start this one over")
+  tab.click("Start over")
   expect status(tab) == "0 of 7 feathers set"
   tab.click("Undo")
   expect status(tab) == "2 of 7 feathers set"

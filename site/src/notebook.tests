@@ -53,6 +53,7 @@ test "the notebook keeps the counts that it shows when a finished bird is starte
   // The finished bird looks about by itself.
   expect becomes_true(10s, () => shows_pose(tab, 4))
   tab.click("Start this one over")
+  tab.click("Start over")
   shown = counts(tab)
   tab.click("Pose 3")
   expect counts(tab) == shown
@@ -74,7 +75,9 @@ test "however a bird comes off show, the notebook shows only the pose that it ha
     0 => tab.click("Set your first throat")
     1 => tab.click("Another like this one")
     2 => tab.store(:unsent, "feathers", blank)
-    else => for button in ["Choose a bird", "Start this one over"] { tab.click(button) }
+    else => for button in ["Choose a bird", "Start this one over", "Start over"] {
+      tab.click(button)
+    }
   }
 
   expect tab.count(css("[aria-label='Not read yet']")) == 12

@@ -31,7 +31,7 @@ pub view Picker() {
           class="ghost"
           disabled={game.sheet.is_blank()}
           on.click={
-            game.start_over()
+            game.ask_to_start_over()
             @is_open = false
           }
         >

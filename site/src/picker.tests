@@ -39,6 +39,7 @@ test "the list leads once to every bird that has unfinished work, and to no fini
   // A second go at a finished bird, which is full but wrong.
   tab.click("Choose a bird")
   tab.click("Start this one over")
+  tab.click("Start over")
   for feather, tilt in first_answer[..6] + [3] { set_feather(tab, feather, tilt) }
 
   // A tilt, a note, work on a bird that's offered anyway, and just a look.

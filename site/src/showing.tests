@@ -54,6 +54,7 @@ test "a finished bird stays finished, until it's started over" {
   expect tab.is_visible("Every feather is in its place")
   tab.click("Choose a bird")
   tab.click("Start this one over")
+  tab.click("Start over")
   expect drawn_feathers(tab) == "???????"
   tab.click("Choose a bird")
   expect tab.texts(css(".choice .badge")) == ["1 finished"]

@@ -21,6 +21,7 @@ test "starting over can still be undone after a friend's link is opened in anoth
   set_feather(tab, 0, 4)
   tab.click("Choose a bird")
   tab.click("Start this one over")
+  tab.click("Start over")
   _ = open_game("/?bird=ruby&no=5")
   expect tab.is_enabled("Undo")
   tab.click("Undo")
@@ -75,7 +76,7 @@ const presses: List<List<Text>> = [
   ["Tilt 4"],
   ["Erase"],
   ["Undo"],
-  ["Choose a bird", "Start this one over"],
+  ["Choose a bird", "Start this one over", "Start over"],
   ["Choose a bird", "Bee hummingbird"],
   ["Notes", "Tilt 2"],
 ]

@@ -29,6 +29,12 @@ pub fn warning(broken_poses: [Pose], clash_count: Size) -> Text? {
   }
 }
 
+// What starting over would erase.
+pub fn at_stake(sheet: Sheet) -> Text {
+  count = sheet.set_count().with_noun("feather is", "feathers are")
+  "{count} set. Starting over erases every tilt and note."
+}
+
 // Why the hint holds, and then what it means for its feather.
 pub fn explanation(hint: Hint, sheet: Sheet) -> Text {
   match hint {

@@ -43,3 +43,9 @@ test "a screen reader hears that a feather flashes in its own pose and the ones 
       == "Line 2, feather 3: tilt {tilt}, {look}"
   }
 }
+
+test "the question of starting over counts tilts, and not notes" {
+  noted = Mark { notes: TiltSet.of([1, 2]) }
+  expect at_stake(Sheet { marks: [noted] }).starts_with("0 feathers are set.")
+  expect at_stake(Sheet { marks: [noted, Mark { tilt: 2 }] }).starts_with("1 feather is set.")
+}

@@ -28,7 +28,8 @@ is kept in the browser, and the list of birds leads back to any that you've left
 names the bird, so you can send it to a friend.
 
 If the address has `bird` or `no`, but they don't name a bird, the page says "That link doesn’t name a
-bird." It opens what it would with no link, and doesn't guess what was meant.
+bird." It opens what it would with no link, and doesn't guess what was meant. The notice stays until it's
+dismissed, or a tilt or a note is changed.
 
 "Start this one over" asks first, and says how many feathers are set. Keeping the work changes nothing,
 and starting over is one step for Undo. If another tab changes that bird's feathers meanwhile, the

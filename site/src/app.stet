@@ -34,6 +34,7 @@ view Page() {
     <dialog.ConfirmDialog/>
     <toasts.ToastList/>
     if game.journal.has_lost_work { <Notice text="Some of your saved work couldn’t be read."/> }
+    if game.has_bad_link { <Notice text="That link doesn’t name a bird."/> }
   </main>
 }
 

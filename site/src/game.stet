@@ -49,6 +49,10 @@ fn earlier_journal() -> Journal {
 var linked_bird = bird_in_address()
 live starting_bird = @linked_bird else @journal.last_opened else Bird { species: :bee, number: 1 }
 
+// This lasts until the player's first move.
+pub var has_bad_link =
+  @linked_bird is none and ["bird", "no"].any(name => router.query(name) is not none)
+
 // When the page opened, for as long as the player hasn't done anything that's saved.
 var untouched_since: Moment? = none
 
@@ -185,7 +189,7 @@ fn save(changed: Entry) {
 }
 
 fn save_sheet(changed: Sheet) {
-  (@known_sheet, @hint, @is_led) = (changed, none, false)
+  (@known_sheet, @hint, @is_led, @has_bad_link) = (changed, none, false, false)
   finishes = review.is_finished(@puzzle, changed)
   save(Entry {
     ..@entry,

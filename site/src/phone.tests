@@ -147,11 +147,12 @@ test "every caption has only sky behind it" {
   }
 }
 
-test "a notice leaves the throat and the buttons clear" {
+test "both notices leave the throat and the buttons clear" {
   set_time_limit(2m)
   (width, height) = each(sizes)
-  tab = visit_with(:local, `{"last_opened":{"species":"fiery","number":3},"entries":[7]}`)
+  tab = visit_with(:local, `{"last_opened":{"species":"fiery","number":3},"entries":[7]}`, "/?no=1")
   tab.resize(width, height)
   phone = Phone { tab, width, height }
+  expect tab.count(css(".toast")) == 2
   expect phone.shows_throat_with([".toast", ".progress p", ".tilts button", ".tools button"])
 }

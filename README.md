@@ -42,8 +42,10 @@ back just after the page opens, so older work or the welcome may show for an ins
 that instant is lost.
 
 Earlier versions of the page saved in another place. All of that is carried over once, and is then left
-as it is and never read again. So it goes on taking up some of the browser's 5 MB, and it's what a
-rollback would show. Moves made later in a tab that still runs an earlier version aren't carried over.
+as it is and never used again. It's what a rollback would show, and moves made later in a tab that still
+runs an earlier version aren't carried over. Both texts share the browser's 5 MB, so an earlier save of
+over about 2,000 of the largest birds leaves no room for the new one. The page then shows that work, and
+says that changes couldn't be saved.
 
 If any saved work can't be read, every visit says "Some of your saved work couldn’t be read." until the
 player has changed a tilt or a note. If one bird's entry makes no sense, only that bird starts over. Text
@@ -77,9 +79,9 @@ The brief leaves some things open, and these are the choices made here:
 
 ## What's proved
 
-`stet prove` proves these for every input. All but the last are about values, and stop short of the page: that it
-passes the right ones, and shows what comes back, is only tested. Apart from the search for a hint,
-nothing is proved to end, or never to panic.
+`stet prove` proves these for every input. All but the last are about values, and stop short of the
+page: that it passes the right ones, and shows what comes back, is only tested. Apart from the search for
+a hint, nothing is proved to end, or never to panic.
 
 **The throat**
 
@@ -120,7 +122,8 @@ nothing is proved to end, or never to panic.
 
 - Putting one bird's work in the journal leaves every other bird's as it was, and recording which bird
   is open changes no work.
-- The step that starts a bird over is taken only after the player has answered yes to a question.
+- The step that starts a bird over is taken only after the player has answered yes to a question. That
+  nothing else blanks a throat is only tested.
 
 ## What's only tested
 
@@ -156,6 +159,8 @@ The bird itself was checked by eye.
 | paint/ | The drawing on the canvas |
 | game.stet, journal.stet | The state of play, and what's saved |
 | app.stet and the rest | The views |
+
+test/ has the crash test, which drives the built site in a Chromium of its own.
 
 Saved work and links name a bird by its number, so a change to the setter would give them a different
 puzzle. rules/pinned.tests is there to notice that.

@@ -7,7 +7,7 @@ import os from "node:os";
 import path from "node:path";
 import { setTimeout as sleep } from "node:timers/promises";
 
-const { CHROME, CHROME_PATH, PORT, SITE, SKIP_FILE } = process.env;
+const { CHROME, CHROME_PATH, SITE, SKIP_FILE } = process.env;
 const program = [CHROME, CHROME_PATH, "chromium", "chromium-browser", "google-chrome"].find(
   (name) => name && spawnSync(name, ["--version"]).status === 0,
 );
@@ -26,7 +26,7 @@ const server = createServer((request, response) => {
   });
 });
 
-await once(server.listen(PORT, "127.0.0.1").unref(), "listening");
+await once(server.listen(0, "127.0.0.1").unref(), "listening");
 
 const profiles = fs.mkdtempSync(path.join(os.tmpdir(), "feathers-"));
 const running = new Set();
@@ -94,7 +94,7 @@ export class Browser {
   }
 
   visit(address) {
-    return this.#send("Page.navigate", { url: `http://127.0.0.1:${PORT}${address}` });
+    return this.#send("Page.navigate", { url: `http://127.0.0.1:${server.address().port}${address}` });
   }
 
   // Waits for the page to show all of these words, and gives all that it shows.

@@ -41,7 +41,9 @@ view Page() {
 // A toast that stays until it's dismissed or is no longer drawn. Only one that has a button can be
 // taken back like that.
 view Notice(text: Str) {
-  task show { _ = await toasts.show_with_button(text, "OK", kind: :warning, duration: 0s) }
+  task show {
+    _ = await toasts.show_with_button(text, "OK", kind: :warning, duration: 0s)
+  }
 }
 
 view Playing() {

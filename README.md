@@ -16,12 +16,16 @@ It's written in Stet, whose pages are experimental. It has been tried only in Ch
   throat are for that pose.
 - **Tilt a feather** by picking it, or moving with the arrows, and then choosing 1 to 5. With Notes
   on (N), that only notes a tilt that it might have.
+- **Mark what flashes** with Flashes (F) or Black (B). They keep only those of the feather's options that
+  flash, or are black, in this pose.
+- **Pick a row** by picking its count, or with R. Flashes and Black then mark the rest of that row.
 - **Compare neighboring poses** in the notebook, which writes down the counts of that feather's three
   rows as you see them. If a count rises from pose 2 to pose 3, its row must hold a 4.
 - **Hint** (H) explains the next step, or points out a wrong feather.
 
-On a phone that's held upright, the throat, the warning line and the tilt buttons are on one screen. A
-hint takes the place of the tilt buttons, and the page scrolls back to the throat when it begins or ends.
+On a phone that's held upright, the throat, the warning line, the tilt buttons, Flashes, Black and the
+tally are on one screen. A hint takes the place of those buttons, and the page scrolls back to the throat
+when it begins or ends.
 
 There are five species, of 7 to 37 feathers, and as many numbered birds of each as you like. Your work
 is kept in the browser, and the list of birds leads back to any that you've left unfinished. The address
@@ -34,6 +38,37 @@ dismissed, or a tilt or a note is changed.
 "Start this one over" asks first, and says how many feathers are set. Keeping the work changes nothing,
 and starting over is one step for Undo. If another tab changes that bird's feathers meanwhile, the
 question closes and nothing is erased.
+
+## Marking what flashes
+
+A feather's *options* are its tilt, or else its notes, or else all five. In a pose it's *flashing* if all
+of its options flash, *black* if none does, and otherwise *undecided*. An unset feather that's flashing
+glints, and one that's black is dimmed.
+
+**Flashes and Black** change only undecided feathers, whether Notes is on or off, and are disabled if
+there's none to change. If several options are left, they become the feather's notes. If one is, the
+feather is set to it, and its earlier notes stay underneath for Erase to bring back, as under any tilt.
+Each press is one move, and one step for Undo. They never bring back a tilt that was ruled out, leave a
+feather with none, or consult the answer.
+
+**A row** is picked by its count, even a hidden one, which also outlines its first feather. A tap that
+hits nothing picks the nearest count whose middle is within 22 pixels. R steps through the outlined
+feather's across, rising and falling rows, and then none. Either way, a hint that's showing goes.
+
+Flashes and Black then act on every undecided feather in the row, even if that breaks a count. The tilts
+and Erase still act on the outlined feather alone. The row is tallied beside the buttons, as in "Count 3:
+1 flashing, 2 undecided". It stays picked through turns, marks, Undo and Redo, so long as the outlined
+feather is on it. Picking a feather, an arrow key, Escape, Hint, finishing or changing bird drops it. It
+isn't saved, and each tab has its own.
+
+**Counts and warnings** go by options. A visible count is broken when too many of its row are flashing,
+or too many are black, and met when it isn't broken and none is undecided. Touching feathers clash when
+every option of one is over two steps from every option of the other. There's never a warning while every
+feather's options include its true tilt. A throat is finished only when every feather is set.
+
+While Notes is on, the outlined feather's notes may be half written, so they break no count and make no
+clash. They still glint, are tallied and can meet a count. A count that they would have broken looks
+open, and never met.
 
 ## Saved work
 

@@ -38,6 +38,14 @@ pub view TiltPad() {
     <div class="tilts" class.noting={game.is_noting}>
       for tilt in all_tilts { <TiltButton tilt={tilt}/> }
     </div>
+    <div class="verdicts">
+      <button class="flashes" disabled={not game.can_mark} on.click={game.mark_as(:flashes)}>
+        "Flashes"
+      </button>
+      <button class="black" disabled={not game.can_mark} on.click={game.mark_as(:black)}>
+        "Black"
+      </button>
+    </div>
     <div class="tools">
       <button class="ghost" aria-pressed={game.is_noting} on.click={game.toggle_noting()}>
         <Icon name={icons.pencil}/>

@@ -5,6 +5,7 @@ import extra/undo
 import widgets/dialog
 import ./journal { Entry, Journal, read_journal }
 import ./rules/hint { Hint, hint_for }
+import ./rules/marking { Verdict, mark_feathers }
 import ./rules/patch { Feather }
 import ./rules/review
 import ./rules/setter { set_puzzle }
@@ -77,6 +78,7 @@ live layout = Layout.of(@puzzle.clues.patch)
 pub live sheet = @entry.sheet
 pub live seen_poses = all_poses.filter(other => other == @pose or @entry.seen_poses.has(other))
 pub live is_finished = review.is_finished(@puzzle, @sheet)
+pub live can_mark = @sheet.marks[@selected].look_in(@pose) == :undecided
 pub live can_undo = @history.can_undo()
 pub live can_redo = @history.can_redo()
 
@@ -238,6 +240,11 @@ pub fn choose(tilt: Tilt) {
   } else {
     mark.toggle_tilt(tilt)
   })
+}
+
+pub fn mark_as(verdict: Verdict) {
+  if not @can_mark { return }
+  change_sheet((edit changed) => mark_feathers(edit changed, [@selected], verdict, @pose))
 }
 
 pub fn erase() { change_selected((edit mark) => mark.erase()) }

@@ -1,10 +1,20 @@
 // The keyboard. One list feeds both the keys and the help, so they can't disagree.
 import widgets/shortcuts { Command }
 import ./game
+import ./rules/marking { Verdict }
 import ./rules/patch { Heading }
 import ./rules/tilt { Tilt, all_tilts, turned }
 
-pub type Action = choose(Tilt) | move(Heading) | turn(steps: i8) | note | erase | undo | redo | hint
+pub type Action =
+  | choose(Tilt)
+  | mark(Verdict)
+  | move(Heading)
+  | turn(steps: i8)
+  | note
+  | erase
+  | undo
+  | redo
+  | hint
 
 pub live commands: List<Command<Action>> = all_tilts.map(
   tilt => command(:choose(tilt), "Tilt {tilt}", "{tilt}")
@@ -13,6 +23,8 @@ pub live commands: List<Command<Action>> = all_tilts.map(
   + [
     command(:turn(-1), "Turn left", "q"),
     command(:turn(1), "Turn right", "e"),
+    command(:mark(:flashes), "Flashes", "f"),
+    command(:mark(:black), "Black", "b"),
     command(:note, "Notes", "n"),
     command(:erase, "Erase", "backspace"),
     command(:erase, "Erase", "delete"),
@@ -34,13 +46,14 @@ pub fn press(event: KeyEvent) {
 // Whether a key that's held acts again. A second tilt would take back the first, and a second
 // erasing would take the notes too.
 table repeats(chosen: Action) -> Bool {
-  :move(_) or :turn(_) or :undo or :redo => true
-  :choose(_) or :note or :erase or :hint => false
+  :move(_) or :turn(_) or :undo or :redo             => true
+  :choose(_) or :mark(_) or :note or :erase or :hint => false
 }
 
 fn play(chosen: Action) {
   match chosen {
     :choose(tilt) => game.choose(tilt)
+    :mark(verdict) => game.mark_as(verdict)
     :move(heading) => game.select(game.puzzle.clues.patch.moved(game.selected, heading))
     :turn(steps) => game.turn_to(turned(game.pose, steps))
     :note => game.toggle_noting()

@@ -1,11 +1,7 @@
 import test_tabs { BrowserTab, css }
-import ./player { open_game, shows_pose, status }
+import ./player { open_game, press_all, shows_pose, spoken, status }
 
 with test_tabs
-
-fn press_all(tab: BrowserTab, keys: Str) {
-  for key in keys.split(' ') { tab.press(key) }
-}
 
 // The key repeats once.
 fn hold(tab: BrowserTab, key: Str) {
@@ -13,8 +9,6 @@ fn hold(tab: BrowserTab, key: Str) {
   tab.key_repeat(key)
   tab.key_up(key)
 }
-
-fn spoken(tab: BrowserTab) -> Text { tab.texts(css("#selection")).join("") }
 
 test "a whole throat can be set from the keyboard, and then the keys only turn the head" {
   tab = open_game()
@@ -43,7 +37,7 @@ test "the selected feather is described as the keys change it" {
   press_all(tab, "backspace delete")
   expect spoken(tab) == "Line 2, feather 2: not set"
   press_all(tab, "ctrl+z ctrl+z ctrl+shift+z")
-  expect spoken(tab) == "Line 2, feather 2: noted as 1 or 3"
+  expect spoken(tab) == "Line 2, feather 2: noted as 1 or 3, flashing"
 }
 
 test "H and Enter take a hint, again and again" {
@@ -75,12 +69,12 @@ test "a key that's held acts once, unless it steps along the throat, the poses o
   tab = open_game()
   for (key, after) in [
     ("n", "Line 1, feather 1: not set"),
-    ("2", "Line 1, feather 1: noted as 2"),
-    ("n", "Line 1, feather 1: noted as 2"),
+    ("2", "Line 1, feather 1: noted as 2, flashing"),
+    ("n", "Line 1, feather 1: noted as 2, flashing"),
     ("5", "Line 1, feather 1: tilt 5, black"),
-    ("backspace", "Line 1, feather 1: noted as 2"),
+    ("backspace", "Line 1, feather 1: noted as 2, flashing"),
     ("5", "Line 1, feather 1: tilt 5, black"),
-    ("delete", "Line 1, feather 1: noted as 2"),
+    ("delete", "Line 1, feather 1: noted as 2, flashing"),
     ("down", "Line 3, feather 1: not set"),
   ] {
     hold(tab, key)
@@ -91,5 +85,5 @@ test "a key that's held acts once, unless it steps along the throat, the poses o
   expect shows_pose(tab, 5)
   tab.key_down("ctrl")
   hold(tab, "z")
-  expect spoken(tab) == "Line 1, feather 1: noted as 2"
+  expect spoken(tab) == "Line 1, feather 1: noted as 2, black"
 }

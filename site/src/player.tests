@@ -59,11 +59,24 @@ pub fn set_feather(tab: BrowserTab, feather: Feather, tilt: Int, species: Specie
   tab.click("Tilt {tilt}")
 }
 
+pub fn press_all(tab: BrowserTab, keys: Str) {
+  for key in keys.split(' ') { tab.press(key) }
+}
+
+// A bee's feathers are named A to G, in reading order.
+fn feather_named(letter: u8) -> Feather { letter - 'A' }
+
+pub fn pick(tab: BrowserTab, name: Str) {
+  click_at(tab, layout_of(:bee).feathers[feather_named(name[0])])
+}
+
 pub fn solve_first_bird(tab: BrowserTab) {
   for feather, tilt in first_answer { set_feather(tab, feather, tilt) }
 }
 
 pub fn status(tab: BrowserTab) -> Text { tab.texts(css(".progress p")).join(" ") }
+
+pub fn spoken(tab: BrowserTab) -> Text { tab.texts(css("#selection")).join("") }
 
 pub fn shows_pose(tab: BrowserTab, pose: Pose) -> Bool {
   tab.name_of(css("canvas")).contains("in pose {pose}")

@@ -107,10 +107,12 @@ pub fn description(patch: Patch, feather: Feather, mark: Mark, pose: Pose) -> Te
   tier = patch.spots[feather].tier
   place = patch.spots[..=feather].count(spot => spot.tier == tier)
   state = match mark.tilt {
-    some(tilt) => "tilt {tilt}, {if flashes(tilt, pose) { "flashing" } else { "black" }}"
+    some(tilt) => "tilt {tilt}"
     none if mark.notes == no_tilt => "not set"
     none => "noted as {listing(mark.notes.tilts(), "or")}"
   }
 
-  "Line {tier + 1}, feather {place}: {state}"
+  look = mark.look_in(pose)
+  ending = if look == :undecided { "" } else { ", {look.name}" }
+  "Line {tier + 1}, feather {place}: {state}{ending}"
 }

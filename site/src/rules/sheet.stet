@@ -1,7 +1,8 @@
 // What the player has written on a throat so far. It may well be wrong.
 import json { Json }
+import ./look { Look, look_of }
 import ./patch { Feather }
-import ./tilt { Tilt }
+import ./tilt { Pose, Tilt }
 import ./tilt_set { TiltSet, any_tilt, no_tilt }
 
 // `notes` has the tilts that the player thinks are still possible, and is empty if they haven't
@@ -32,6 +33,7 @@ pub fn Sheet.first_difference(self, other: Sheet) -> Feather? {
 
 // The tilts that the player hasn't ruled out.
 pub fn Mark.options(self) -> TiltSet {
+  claim result != no_tilt
   claim every tilt: Tilt {
     is_noted = @notes == no_tilt or @notes.has(tilt)
     result.has(tilt) == (@tilt == tilt or (@tilt is none and is_noted))
@@ -40,6 +42,8 @@ pub fn Mark.options(self) -> TiltSet {
   if @tilt is some(tilt) { return TiltSet.of([tilt]) }
   if @notes == no_tilt { any_tilt } else { @notes }
 }
+
+pub fn Mark.look_in(self, pose: Pose) -> Look { look_of(@options(), pose) }
 
 pub fn Mark.leaving(options: TiltSet) -> Mark {
   claim if options != no_tilt { result.options() == options }

@@ -71,6 +71,9 @@ var is_led = false
 // While this is on, choosing a tilt only makes a note of it.
 pub var is_noting = false
 
+// The feather whose notes may be half written.
+pub live noting: Feather? = if @is_noting { @selected } else { none }
+
 pub live puzzle = set_puzzle(@bird)
 live entry = @journal.entry_for(@bird)
 live layout = Layout.of(@puzzle.clues.patch)
@@ -93,7 +96,7 @@ live puzzle_scene = Scene {
   sheet: @sheet,
   pose: @pose,
   is_on_show: @is_finished,
-  overlay: Overlay.of(@puzzle.clues, @sheet, @pose, @selected).citing(@hint),
+  overlay: Overlay.of(@puzzle.clues, @sheet, @noting, @pose, @selected).citing(@hint),
 }
 
 task arrive {

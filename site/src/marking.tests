@@ -1,5 +1,5 @@
-// Flashes and Black, on the outlined feather.
-import test_tabs { BrowserTab }
+// Flashes and Black on the outlined feather, and the warnings that notes get.
+import test_tabs { BrowserTab, css }
 import ./player { click_flower, open_game, pick, press_all, shows_pose, spoken, status }
 
 with test_tabs
@@ -46,4 +46,41 @@ test "the keys still work after a button has disabled itself" {
   tab.click("Flashes")
   press_all(tab, "e f")
   expect shows_pose(tab, 4) and spoken(tab) == "Line 2, feather 2: noted as 3 or 4, flashing"
+}
+
+test "notes clash with a touching feather only if all of them are too far from it" {
+  tab = open_game()
+  pick(tab, "C")
+  tab.click("Tilt 5")
+  click_flower(tab, 1)
+  pick(tab, "D")
+  tab.click("Flashes")
+  expect spoken(tab) == "Line 2, feather 2: noted as 1 or 2, flashing"
+  expect status(tab) == "Touching feathers are over two steps apart."
+  tab.click("Undo")
+  click_flower(tab, 2)
+  tab.click("Flashes")
+  expect spoken(tab) == "Line 2, feather 2: noted as 1, 2 or 3, flashing"
+  expect status(tab) == "1 of 7 feathers set"
+}
+
+test "notes break no count while they're being written" {
+  tab = open_game()
+  tab.click("Notes")
+  pick(tab, "D")
+  tab.click("Tilt 1")
+  expect status(tab) == "0 of 7 feathers set" and tab.count(css(".count.broken")) == 0
+  pick(tab, "E")
+  expect status(tab) == "A count in pose 3 can’t be met."
+  pick(tab, "D")
+  tab.click("Tilt 3")
+  pick(tab, "E")
+  expect status(tab) == "0 of 7 feathers set"
+}
+
+test "turning Notes off has the outlined feather's notes judged, in the notebook too" {
+  tab = open_game()
+  press_all(tab, "down n 1 n")
+  expect status(tab) == "A count in pose 3 can’t be met."
+  expect tab.texts(css(".count.broken")) == ["3", "3"]
 }

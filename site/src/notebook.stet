@@ -81,7 +81,7 @@ view RowSign(direction: Direction) {
 }
 
 view CountCell(row: Size, pose: Pose) {
-  live badge = Badge.of(game.puzzle.clues, game.sheet, row, pose)
+  live badge = Badge.of(game.puzzle.clues, game.sheet, game.noting, row, pose)
 
   if not game.seen_poses.has(pose) {
     <span class="count unseen" role="img" aria-label="Not read yet">"?"</span>

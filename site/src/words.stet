@@ -17,7 +17,7 @@ pub fn listing<Number: Shown>(numbers: [Number], last_word: Str) -> Text {
   "{others} {last_word} {last}"
 }
 
-// This is none if nothing that's set breaks a rule.
+// This is none if nothing that's set or noted breaks a rule.
 pub fn warning(broken_poses: [Pose], clash_count: Size) -> Text? {
   if clash_count > 0 { return "Touching feathers are over two steps apart." }
   if broken_poses.is_empty() { return none }

@@ -1,38 +1,61 @@
 // Compares a sheet with the visible clues. None of this looks at the answer, so it gives nothing
 // away.
 import ./clues { Clues, Count, agrees, solves }
+import ./look { all_flash, look_of, none_flashes }
 import ./patch { Feather, Patch }
 import ./puzzle { Puzzle }
 import ./sheet { Sheet }
-import ./tilt { Pose, Tilt, all_poses, flashes, may_touch }
+import ./tilt { Pose, Tilt, all_poses, may_touch }
+import ./tilt_set { TiltSet, any_tilt, no_tilt }
 
-// A count is met once its whole row is set and agrees with it, and broken if it no longer can be.
+// A count is broken if it no longer can be met, and met once its whole row is decided and agrees.
 pub type Standing = open | met | broken
 
-// Every feather that's set on the sheet has the same tilt here.
+// Every feather's options include its tilt here.
 pub spec fn is_part_of(sheet: Sheet, tilts: [Tilt]) -> Bool {
-  every feather, tilt in tilts {
-    sheet.tilt_of(feather) is none or sheet.tilt_of(feather) == tilt
-  }
+  every feather, tilt in tilts { sheet.options_of(feather).has(tilt) }
 }
 
-// Too many of the row's feathers flash in the count's pose, or too many are black.
-spec fn is_broken(count: Count, clues: Clues, sheet: Sheet) -> Bool {
+// The options that a warning may rest on. `noting` is the feather whose notes may be half written.
+fn firm_options(sheet: Sheet, noting: Feather?, feather: Feather) -> TiltSet {
+  claim result != no_tilt
+  claim every tilt: Tilt {
+    is_half_written = noting == feather and sheet.tilt_of(feather) is none
+    result.has(tilt) == (is_half_written or sheet.options_of(feather).has(tilt))
+  }
+
+  if noting == feather and sheet.tilt_of(feather) is none { return any_tilt }
+  sheet.options_of(feather)
+}
+
+// Too many of the row's feathers are flashing in the count's pose, or too many are black.
+spec fn is_broken(count: Count, clues: Clues, sheet: Sheet, noting: Feather?) -> Bool {
   row = clues.patch.rows.get(count.row)?.feathers else return false
-  flashing =
-    row.count(feather => sheet.tilt_of(feather) is some(tilt) and (tilt - count.pose).abs() <= 1)
-  black =
-    row.count(feather => sheet.tilt_of(feather) is some(tilt) and (tilt - count.pose).abs() > 1)
+  flashing = row.count(feather => all_flash(firm_options(sheet, noting, feather), count.pose))
+  black = row.count(feather => none_flashes(firm_options(sheet, noting, feather), count.pose))
   flashing > count.flashing or black > row.size - count.flashing
 }
 
-pub fn lit_along(count: Count, clues: Clues, sheet: Sheet) -> Size {
-  clues.feathers_in(count).count(feather => {
-    sheet.tilt_of(feather) is some(tilt) and flashes(tilt, count.pose)
-  })
+// How many of a row's feathers are flashing in a pose, and how many are undecided.
+pub data Census { flashing: Size, undecided: Size }
+
+pub fn Census.of(row: [Feather], pose: Pose, sheet: Sheet, noting: Feather? = none) -> Census {
+  claim result.flashing
+    == row.count(feather => all_flash(firm_options(sheet, noting, feather), pose))
+  claim row.size - result.flashing - result.undecided
+    == row.count(feather => none_flashes(firm_options(sheet, noting, feather), pose))
+
+  Census {
+    flashing: row.count(
+      feather => look_of(firm_options(sheet, noting, feather), pose) == :flashing
+    ),
+    undecided: row.count(
+      feather => look_of(firm_options(sheet, noting, feather), pose) == :undecided
+    ),
+  }
 }
 
-pub fn standing_of(count: Count, clues: Clues, sheet: Sheet) -> Standing {
+pub fn standing_of(count: Count, clues: Clues, sheet: Sheet, noting: Feather?) -> Standing {
   // A player who has made no mistake is never told of one.
   claim every tilts: List<Tilt> {
     if clues.counts.has(count) and solves(tilts, clues) and is_part_of(sheet, tilts) {
@@ -40,25 +63,29 @@ pub fn standing_of(count: Count, clues: Clues, sheet: Sheet) -> Standing {
     }
   }
 
-  claim (result == :broken) == is_broken(count, clues, sheet)
+  claim (result == :broken) == is_broken(count, clues, sheet, noting)
+
+  // Half-written notes can meet a count, but not one that they would have broken.
   claim (result == :met)
-    == (not is_broken(count, clues, sheet)
+    == (not is_broken(count, clues, sheet, none)
       and every feather in clues.patch.rows[count.row].feathers {
-        sheet.tilt_of(feather) is not none
+        options = sheet.options_of(feather)
+        all_flash(options, count.pose) or none_flashes(options, count.pose)
       })
 
-  lit = lit_along(count, clues, sheet)
-  unset = clues.feathers_in(count).count(feather => sheet.tilt_of(feather) is none)
-  if not (lit <= count.flashing <= lit + unset) { return :broken }
-  if unset == 0 { :met } else { :open }
+  row = clues.feathers_in(count)
+  firm = Census.of(row, count.pose, sheet, noting: noting)
+  if not (firm.flashing <= count.flashing <= firm.flashing + firm.undecided) { return :broken }
+  is_met = Census.of(row, count.pose, sheet) == Census { flashing: count.flashing, undecided: 0 }
+  if is_met { :met } else { :open }
 }
 
-// The pairs of touching feathers that are set more than two steps apart.
-pub fn clashes(patch: Patch, sheet: Sheet) -> List<(Feather, Feather)> {
-  claim every pair in result { is_clash(patch, sheet, pair.0, pair.1) }
+// The pairs of touching feathers whose options are all more than two steps apart.
+pub fn clashes(patch: Patch, sheet: Sheet, noting: Feather?) -> List<(Feather, Feather)> {
+  claim every pair in result { is_clash(patch, sheet, noting, pair.0, pair.1) }
   claim every a in 0..patch.size() {
     every b in a..patch.size() {
-      if is_clash(patch, sheet, a, b) { result.has((a, b)) }
+      if is_clash(patch, sheet, noting, a, b) { result.has((a, b)) }
     }
   }
 
@@ -66,31 +93,35 @@ pub fn clashes(patch: Patch, sheet: Sheet) -> List<(Feather, Feather)> {
   for a in 0..patch.size() {
     invariant every done in 0..a {
       every b in done..patch.size() {
-        if is_clash(patch, sheet, done, b) { found.has((done, b)) }
+        if is_clash(patch, sheet, noting, done, b) { found.has((done, b)) }
       }
     }
 
     for b in a..patch.size() {
       invariant every done in a..b {
-        if is_clash(patch, sheet, a, done) { found.has((a, done)) }
+        if is_clash(patch, sheet, noting, a, done) { found.has((a, done)) }
       }
 
-      if is_clash(patch, sheet, a, b) { found.push((a, b)) }
+      if is_clash(patch, sheet, noting, a, b) { found.push((a, b)) }
     }
   }
 
   found
 }
 
-fn is_clash(patch: Patch, sheet: Sheet, a: Feather, b: Feather) -> Bool {
+fn is_clash(patch: Patch, sheet: Sheet, noting: Feather?, a: Feather, b: Feather) -> Bool {
   claim result
-    == (patch.are_touching(a, b)
-      and sheet.tilt_of(a) is some(one)
-      and sheet.tilt_of(b) is some(other)
-      and (one - other).abs() > 2)
+    == (patch.are_touching(a, b) and every one: Tilt {
+      every other: Tilt {
+        if firm_options(sheet, noting, a).has(one) and firm_options(sheet, noting, b).has(other) {
+          (one - other).abs() > 2
+        }
+      }
+    })
 
-  (some(first), some(second)) = (sheet.tilt_of(a), sheet.tilt_of(b)) else return false
-  patch.are_touching(a, b) and not may_touch(first, second)
+  if not patch.are_touching(a, b) { return false }
+  (first, second) = (firm_options(sheet, noting, a), firm_options(sheet, noting, b))
+  not first.any(one => second.any(other => may_touch(one, other)))
 }
 
 pub fn is_finished(puzzle: Puzzle, sheet: Sheet) -> Bool {
@@ -103,30 +134,46 @@ pub fn is_finished(puzzle: Puzzle, sheet: Sheet) -> Bool {
   puzzle.clues.are_solved_by(tilts)
 }
 
-pub fn broken_poses(clues: Clues, sheet: Sheet) -> List<Pose> {
+pub fn broken_poses(clues: Clues, sheet: Sheet, noting: Feather?) -> List<Pose> {
   claim every pose: Pose {
-    result.has(pose)
-      == any count in clues.counts { count.pose == pose and is_broken(count, clues, sheet) }
+    result.has(pose) == any count in clues.counts {
+      count.pose == pose and is_broken(count, clues, sheet, noting)
+    }
   }
 
   all_poses.filter(pose => {
-    clues.counts.any(count => count.pose == pose and standing_of(count, clues, sheet) == :broken)
+    clues.counts.any(
+      count => count.pose == pose and standing_of(count, clues, sheet, noting) == :broken
+    )
   })
 }
 
 // A player who has set every feather is never left wondering why the throat isn't finished.
-pub proof fn full_sheet_is_finished_or_warned(puzzle: Puzzle, sheet: Sheet, tilts: [Tilt]) {
+pub proof fn full_sheet_is_finished_or_warned(
+  puzzle: Puzzle,
+  sheet: Sheet,
+  noting: Feather?,
+  tilts: [Tilt],
+) {
   require sheet.marks.size == tilts.size == puzzle.answer.size
   require every feather, tilt in tilts { sheet.tilt_of(feather) == tilt }
-  claim if broken_poses(puzzle.clues, sheet) returns poses {
-    if clashes(puzzle.clues.patch, sheet) returns pairs {
+  claim if broken_poses(puzzle.clues, sheet, noting) returns poses {
+    if clashes(puzzle.clues.patch, sheet, noting) returns pairs {
       is_finished(puzzle, sheet) == (poses.is_empty() and pairs.is_empty())
     }
   }
 
   prove every count in puzzle.clues.counts {
-    is_broken(count, puzzle.clues, sheet) != agrees(tilts, puzzle.clues.patch, count)
+    is_broken(count, puzzle.clues, sheet, noting) != agrees(tilts, puzzle.clues.patch, count)
   }
 
   prove is_finished(puzzle, sheet) == solves(tilts, puzzle.clues)
+}
+
+// A player who hasn't ruled out any true tilt is never warned.
+pub proof fn true_options_get_no_warning(puzzle: Puzzle, sheet: Sheet, noting: Feather?) {
+  require sheet.marks.size == puzzle.answer.size
+  require every feather, mark in sheet.marks { mark.options().has(puzzle.answer[feather]) }
+  claim if broken_poses(puzzle.clues, sheet, noting) returns poses { poses.is_empty() }
+  claim if clashes(puzzle.clues.patch, sheet, noting) returns pairs { pairs.is_empty() }
 }

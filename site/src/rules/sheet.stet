@@ -19,6 +19,10 @@ pub fn Sheet.filled_with(tilts: [Tilt]) -> Sheet {
 
 pub fn Sheet.tilt_of(self, feather: Feather) -> Tilt? { @marks.get(feather)?.tilt }
 
+pub fn Sheet.options_of(self, feather: Feather) -> TiltSet {
+  if @marks.get(feather) is some(mark) { mark.options() } else { any_tilt }
+}
+
 pub fn Sheet.set_count(self) -> Size { @marks.count(mark => mark.tilt is not none) }
 
 pub fn Sheet.is_blank(self) -> Bool { @marks.all(mark => mark == Mark {}) }

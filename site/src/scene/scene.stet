@@ -43,16 +43,23 @@ pub data Overlay {
 // `flashing` is none if the count is hidden.
 pub data Badge { row: Row, flashing: Size?, standing: Standing }
 
-pub fn Overlay.of(clues: Clues, sheet: Sheet, pose: Pose, selected: Feather) -> Overlay {
+// `noting` is the feather whose notes may be half written.
+pub fn Overlay.of(
+  clues: Clues,
+  sheet: Sheet,
+  noting: Feather?,
+  pose: Pose,
+  selected: Feather,
+) -> Overlay {
   claim result.badges.size == clues.patch.rows.size
-  claim every row, badge in result.badges { badge == Badge.of(clues, sheet, row, pose) }
+  claim every row, badge in result.badges { badge == Badge.of(clues, sheet, noting, row, pose) }
 
   Overlay {
-    badges: List.filled_by(clues.patch.rows.size, row => Badge.of(clues, sheet, row, pose)),
+    badges: List.filled_by(clues.patch.rows.size, row => Badge.of(clues, sheet, noting, row, pose)),
     selected,
     traced_rows: clues.patch.rows_through(selected),
-    clashes: clashes(clues.patch, sheet),
-    broken_poses: review.broken_poses(clues, sheet),
+    clashes: clashes(clues.patch, sheet, noting),
+    broken_poses: review.broken_poses(clues, sheet, noting),
   }
 }
 
@@ -71,20 +78,20 @@ pub fn Overlay.citing(take self, hint: Hint?) -> Overlay {
   }
 }
 
-pub fn Badge.of(clues: Clues, sheet: Sheet, row: Size, pose: Pose) -> Badge {
+pub fn Badge.of(clues: Clues, sheet: Sheet, noting: Feather?, row: Size, pose: Pose) -> Badge {
   // A badge has a number just if its count is visible, and that number is the count.
   claim result.row == clues.patch.rows[row]
   claim (result.flashing is none)
     == every count in clues.counts { count.row != row or count.pose != pose }
   claim if result.flashing is some(flashing) {
     count = Count { row, pose, flashing }
-    clues.counts.has(count) and result.standing == standing_of(count, clues, sheet)
+    clues.counts.has(count) and result.standing == standing_of(count, clues, sheet, noting)
   }
 
   count = clues.count_at(row, pose)
   Badge {
     row: clues.patch.rows[row],
     flashing: count?.flashing,
-    standing: count.map(visible => standing_of(visible, clues, sheet)) else :open,
+    standing: count.map(visible => standing_of(visible, clues, sheet, noting)) else :open,
   }
 }

@@ -46,7 +46,7 @@
 .verdicts { display: flex; gap: 0.4rem }
 .verdicts button { width: 4.25rem; height: 2.75rem; padding: 0; border: 1px solid var(--input); touch-action: manipulation }
 .verdicts .flashes { background: linear-gradient(#b9cfd0, #fffdf2); color: #14201f }
-.verdicts .black { background: #0d1424; color: var(--foreground) }
+.verdicts .black { background: #182242; color: var(--foreground) }
 .verdicts button:enabled:hover { border-color: white; box-shadow: 0 0 0 1px white }
 
 .tools { display: grid; grid-auto-flow: column; grid-auto-columns: 1fr; gap: 0.4rem }

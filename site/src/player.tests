@@ -90,18 +90,28 @@ pub fn color_at(tab: BrowserTab, point: Point, retreat: F64 = 0.0) -> TestColor 
   tab.color_at(css("canvas"), place.x, place.y)
 }
 
-// How each feather is drawn, once the picture has settled: * is flashing, . is black, ? is unset.
+// How each feather is drawn, once the picture has settled. One that's set is * if it's flashing and
+// . if it's black. One that isn't is + if it glints, - if it's dimmed, and otherwise ?.
 pub fn drawn_feathers(tab: BrowserTab, species: Species = :bee, retreat: F64 = 0.0) -> Text {
   wait(2s)
   layout = layout_of(species)
-  var looks = ""
-  for center in layout.feathers {
-    // This spot is clear of the number, the shaft and the threads.
-    color = color_at(tab, center + Point { x: 0.26, y: 0.15 } * layout.pitch, retreat)
-    brightest = max(color.r, max(color.g, color.b))
-    is_gray = color.g > color.r and (color.g - color.b).abs() < 12
-    looks.add(if brightest > 140 { "*" } else if brightest > 45 and is_gray { "?" } else { "." })
-  }
+  looks = layout.feathers.map(center => {
+    drawn_look(offset => color_at(tab, center + offset * layout.pitch, retreat))
+  })
 
-  looks
+  looks.join("")
+}
+
+fn drawn_look(color_of: fn(Point) -> TestColor) -> Text {
+  // A feather on show may shimmer white too, but it has no dark plate of notes.
+  (sparkle, plate) = (color_of(Point { y: 0.38 }), color_of(Point { y: 0.17 }))
+  if min(sparkle.r, min(sparkle.g, sparkle.b)) > 235 and plate.r < 140 { return "+" }
+  below_notes = color_of(Point { y: 0.25 })
+  if below_notes.r < below_notes.g < below_notes.b - 25 < 70 { return "-" }
+
+  // This spot is clear of the number, the shaft and the threads.
+  color = color_of(Point { x: 0.26, y: 0.15 })
+  brightest = max(color.r, max(color.g, color.b))
+  is_gray = color.g > color.r and (color.g - color.b).abs() < 12
+  if brightest > 140 { "*" } else if brightest > 45 and is_gray { "?" } else { "." }
 }

@@ -1,7 +1,7 @@
 import test_tabs { BrowserTab, css, wait }
 import ./player {
   chosen_tilts, click_at, click_flower, color_at, drawn_feathers, layout_of, on_canvas, open_game,
-  point_to, set_feather, shows_pose, solve_first_bird, status,
+  point_to, press_all, set_feather, shows_pose, solve_first_bird, status,
 }
 import ./rules/tilt { all_poses }
 import ./scene/layout { flower_at }
@@ -14,6 +14,18 @@ test "feathers flash in their own pose and the ones beside it, with no wrapping 
   for place, looks in [".*..*??", ".*.**??", "**.*.??", "*.**.??", "*.*..??"] {
     click_flower(tab, place + 1)
     expect shows_pose(tab, place + 1)
+    expect drawn_feathers(tab) == looks
+  }
+}
+
+test "an unset feather glints if all of its notes flash, and is dimmed if none does" {
+  set_time_limit(2m)
+  tab = open_game()
+
+  // The feathers are noted as 2 to 4, noted as 1 or 5, set to 1, noted as 1, and set to 3.
+  press_all(tab, "f right b down 3 left n 1 n left 1")
+  for place, looks in ["??*+.??", "??*+*??", "+-.-*??", "??.-*??", "??.-.??"] {
+    click_flower(tab, place + 1)
     expect drawn_feathers(tab) == looks
   }
 }

@@ -14,6 +14,8 @@ pub const outline =
 const barbs = "M2 -52 Q40 -34 52 -4 M2 -48 Q36 -24 52 12 M2 -42 Q32 -14 47 26 M2 -34 Q27 -2 39 37"
   + " M2 -24 Q21 10 30 44 M1 -12 Q14 20 20 50 M1 2 Q7 28 10 54"
 
+const star = "M0 -50 Q3 -3 50 0 Q3 3 0 50 Q-3 3 -50 0 Q-3 -3 0 -50Z"
+
 const radians_per_step = 0.24
 
 pub fn draw_throat(pen: Pen, scene: Scene, motion: Motion) {
@@ -31,6 +33,7 @@ pub fn draw_throat(pen: Pen, scene: Scene, motion: Motion) {
       } else {
         draw_unset_vane(pen, shape)
         stroke_path(pen, texture, "rgb(255 255 255 / 0.06)", 1.6)
+        draw_sheen(pen, shape, texture, motion.vanes[feather].sheen)
       }
     })
   }
@@ -48,6 +51,31 @@ fn draw_unset_vane(pen: Pen, shape: Path2D) {
     linear(pen, Point { y: -66.0 }, Point { y: 60.0 }, ["#0d1214", "#3b4b4f", "#62777a"])
   pen.fill(shape)
   stroke_path(pen, shape, "#101719", 2.5)
+}
+
+// A set feather flashes in color or is pure black, so one that's only noted has these instead.
+const silver: List<Text> = ["#1c2628", "#93a7aa", "#dfeaea"]
+const dusk_blue: List<Text> = ["#080b14", "#182242", "#22305a"]
+
+fn draw_sheen(pen: Pen, shape: Path2D, texture: Path2D, sheen: F64) {
+  if sheen == 0.0 { return }
+  (colors, edge) = if sheen > 0.0 { (silver, "#101719") } else { (dusk_blue, "#56648c") }
+  pen.global_alpha = sheen.abs()
+  pen.fill_style = linear(pen, Point { y: -66.0 }, Point { y: 60.0 }, colors)
+  pen.fill(shape)
+  stroke_path(pen, texture, "rgb(0 0 0 / 0.12)", 1.6)
+  stroke_path(pen, shape, edge, 2.5)
+  pen.global_alpha = 1.0
+  if sheen > 0.0 { draw_sparkle(pen, sheen) }
+}
+
+// It's below the notes, and is edged so that it shows on silver.
+fn draw_sparkle(pen: Pen, size: F64) {
+  placed(pen, Point { x: 0.0, y: 38.0 }, scale: size * 0.36, () => {
+    stroke_path(pen, Path2D(star), "#33474b", 9.0)
+    pen.fill_style = "white"
+    pen.fill(Path2D(star))
+  })
 }
 
 fn draw_set_vane(pen: Pen, shape: Path2D, hue: F64, glow: F64) {
@@ -105,6 +133,6 @@ fn draw_glint(pen: Pen, hue: F64, size: F64) {
   if size < 0.02 { return }
   placed(pen, Point { x: 12.0, y: 26.0 }, scale: size, () => {
     pen.fill_style = radial(pen, Point {}, 50.0, ["white", hsl(hue, 100.0, 70.0, 0.3)])
-    pen.fill(Path2D("M0 -50 Q3 -3 50 0 Q3 3 0 50 Q-3 3 -50 0 Q-3 -3 0 -50Z"))
+    pen.fill(Path2D(star))
   })
 }

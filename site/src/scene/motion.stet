@@ -1,12 +1,14 @@
 // The parts of the picture that glide toward what the scene says, and don't jump to it. A feather's
 // goal is always fully lit or fully dark, by the whole-step rule.
+import ../rules/look { Look, all_flash, none_flashes }
 import ../rules/sheet { Mark }
 import ../rules/tilt { Pose, flashes }
 import ./point { mix }
 import ./scene { Scene }
 
-// `glow` runs from 0, which is black, to 1. `lean` is in steps from upright.
-pub data Vane { glow: F64, lean: F64 }
+// `glow` runs from 0, which is black, to 1. `lean` is in steps from upright. `sheen` is what an
+// unset feather's notes say, and runs from -1, which is dimmed, to 1, which glints.
+pub data Vane { glow: F64 = 0.0, lean: F64 = 0.0, sheen: F64 = 0.0 }
 
 // `turn` is in steps from facing forward. `show` is 0 in play, and 1 for a bird that's on show.
 // `time` is in seconds, and runs only while the bird is hovering.
@@ -20,6 +22,16 @@ pub fn Motion.at_rest(scene: Scene) -> Motion {
     identical(result.vanes[feather].glow, if is_lit { 1.0 } else { 0.0 })
   }
 
+  // An unset one glints if all of its options flash, and is dimmed if none does.
+  claim every feather, mark in scene.sheet.marks {
+    glints = mark.tilt is none and all_flash(mark.options(), scene.pose)
+    is_dimmed = mark.tilt is none and none_flashes(mark.options(), scene.pose)
+    identical(
+      result.vanes[feather].sheen,
+      if glints { 1.0 } else if is_dimmed { -1.0 } else { 0.0 },
+    )
+  }
+
   Motion {
     turn: F64(scene.pose - 3),
     show: if scene.is_on_show { 1.0 } else { 0.0 },
@@ -28,8 +40,14 @@ pub fn Motion.at_rest(scene: Scene) -> Motion {
 }
 
 fn vane_at_rest(mark: Mark, pose: Pose) -> Vane {
-  tilt = mark.tilt else return Vane { glow: 0.0, lean: 0.0 }
+  tilt = mark.tilt else return Vane { sheen: sheen_of(mark.look_in(pose)) }
   Vane { glow: if flashes(tilt, pose) { 1.0 } else { 0.0 }, lean: F64(tilt - 3) }
+}
+
+table sheen_of(look: Look) -> F64 {
+  :flashing  => 1.0
+  :undecided => 0.0
+  :black     => -1.0
 }
 
 pub fn Motion.advance(edit self, scene: Scene, seconds: F64) {
@@ -44,6 +62,7 @@ pub fn Motion.advance(edit self, scene: Scene, seconds: F64) {
     // Each feather has its own pace, so a turn ripples over the throat.
     pace = mix(10.0, 22.0, scatter(feather))
     vane.glow = approach(vane.glow, rest.glow, seconds * pace)
+    vane.sheen = approach(vane.sheen, rest.sheen, seconds * pace)
     vane.lean = approach(vane.lean, rest.lean, seconds * 18.0)
   }
 }

@@ -43,11 +43,12 @@
   box-shadow: 0 0 0.8rem hsl(var(--hue) 100% 55% / 0.5);
 }
 
-.verdicts { display: flex; gap: 0.4rem }
-.verdicts button { width: 4.25rem; height: 2.75rem; padding: 0; border: 1px solid var(--input); touch-action: manipulation }
+.verdicts { display: flex; align-items: center; gap: 0.4rem }
+.verdicts button { flex: none; width: 4.25rem; height: 2.75rem; padding: 0; border: 1px solid var(--input); touch-action: manipulation }
 .verdicts .flashes { background: linear-gradient(#b9cfd0, #fffdf2); color: #14201f }
 .verdicts .black { background: #182242; color: var(--foreground) }
 .verdicts button:enabled:hover { border-color: white; box-shadow: 0 0 0 1px white }
+.tally { margin: 0 0 0 0.25rem; font-size: 0.875rem; line-height: 1.25 }
 
 .tools { display: grid; grid-auto-flow: column; grid-auto-columns: 1fr; gap: 0.4rem }
 .tools button { flex-direction: column; gap: 0.15rem; height: auto; padding: 0.45rem 0; font-size: 0.8rem }
@@ -64,11 +65,13 @@
   .hint p { font-size: 0.85rem; line-height: 1.35 }
   .pad:has(~ .hint) > :not(.tools, #selection) { display: none }
 
-  /* Flashes and Black share the heading's line, and the tilts give up the rest of their room. */
-  .pad { grid-template-columns: minmax(0, 1fr) auto; align-items: center; gap: 0.25rem 0.4rem }
-  .pad h2 { grid-area: 1 / 1; margin: 0; font-size: 0.85rem }
-  .verdicts { grid-area: 1 / 2 }
-  .verdicts button { width: 3.75rem; height: 2.375rem; min-height: 0; font-size: 0.8rem }
+  /* Flashes and Black share a line with the heading, or with the tally in its place. */
+  .pad { grid-template-columns: 8.2rem minmax(0, 1fr); align-items: center; gap: 0.25rem 0 }
+  .pad h2 { grid-area: 1 / 2; margin: 0 0 0 0.35rem; font-size: 0.85rem; line-height: 1.25 }
+  .pad.has-row h2 { display: none }
+  .verdicts { grid-area: 1 / 1 / auto / -1 }
+  .verdicts button { width: 3.9rem; height: 2.375rem; min-height: 0; font-size: 0.8rem }
+  .tally { margin: 0; font-size: 0.8rem }
   .tilts, .tools { grid-column: 1 / -1 }
   .tilts button { height: 2.75rem }
   .vane { width: 1.9rem; height: 2.3rem }

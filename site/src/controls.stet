@@ -1,6 +1,7 @@
 // The buttons that set the selected feather, and the line that says how the throat is going.
 import icons { Icon }
 import ./game
+import ./paint/overlay { color_of }
 import ./rules/hint { Hint }
 import ./rules/tilt { Tilt, all_tilts, flashes }
 import ./scene/plumage { plumage_of }
@@ -23,7 +24,7 @@ pub view Progress() {
 }
 
 pub view TiltPad() {
-  <section class="pad">
+  <section class="pad" class.has-row={game.picked_row is not none}>
     <h2>
       if game.is_noting { "Note the tilts that it might have" } else { "Tilt the outlined feather" }
     </h2>
@@ -38,14 +39,7 @@ pub view TiltPad() {
     <div class="tilts" class.noting={game.is_noting}>
       for tilt in all_tilts { <TiltButton tilt={tilt}/> }
     </div>
-    <div class="verdicts">
-      <button class="flashes" disabled={not game.can_mark} on.click={game.mark_as(:flashes)}>
-        "Flashes"
-      </button>
-      <button class="black" disabled={not game.can_mark} on.click={game.mark_as(:black)}>
-        "Black"
-      </button>
-    </div>
+    <Verdicts/>
     <div class="tools">
       <button class="ghost" aria-pressed={game.is_noting} on.click={game.toggle_noting()}>
         <Icon name={icons.pencil}/>
@@ -63,6 +57,25 @@ pub view TiltPad() {
       </button>
     </div>
   </section>
+}
+
+view Verdicts() {
+  live badge = game.picked_row.map(row => game.scene.overlay.badges[row])
+
+  <div class="verdicts">
+    <p class="sr-only" role="status">
+      if @badge is some(badge) { "The {badge.row.direction.name} row is picked." }
+    </p>
+    <button class="flashes" disabled={not game.can_mark} on.click={game.mark_as(:flashes)}>
+      "Flashes"
+    </button>
+    <button class="black" disabled={not game.can_mark} on.click={game.mark_as(:black)}>
+      "Black"
+    </button>
+    <p class="tally" role="status" style.color={@badge.map(it => color_of(it.row.direction))}>
+      if @badge is some(badge) { {words.tally(badge.flashing, game.census)} }
+    </p>
+  </div>
 }
 
 // The feather on a button flashes by the same rule as those on the bird.

@@ -7,7 +7,7 @@ import ./journal { Entry, Journal, read_journal }
 import ./rules/hint { Hint, hint_for }
 import ./rules/marking { Verdict, mark_feathers }
 import ./rules/patch { Feather }
-import ./rules/review
+import ./rules/review { Census }
 import ./rules/setter { set_puzzle }
 import ./rules/sheet { Mark, Sheet }
 import ./rules/species { Bird, BirdNumber, Species }
@@ -18,7 +18,7 @@ import ./words
 
 var history = undo.History<Sheet>.new()
 
-// The hint that's showing. It goes when the sheet or the selection changes.
+// The hint that's showing. It goes when the sheet, the selection or the picked row changes.
 pub var hint: Hint? = none
 
 // The sheet that the history leads to, and that the hint or the question of starting over is about.
@@ -65,6 +65,9 @@ pub var is_welcoming = @journal.is_empty()
 pub var pose: Pose = facing_forward
 pub var selected: Feather = 0
 
+// The selected feather is always on this row.
+pub var picked_row: Size? = none
+
 // Whether the player has turned the head since the sheet last changed.
 var is_led = false
 
@@ -81,9 +84,14 @@ live layout = Layout.of(@puzzle.clues.patch)
 pub live sheet = @entry.sheet
 pub live seen_poses = all_poses.filter(other => other == @pose or @entry.seen_poses.has(other))
 pub live is_finished = review.is_finished(@puzzle, @sheet)
-pub live can_mark = @sheet.marks[@selected].look_in(@pose) == :undecided
 pub live can_undo = @history.can_undo()
 pub live can_redo = @history.can_redo()
+
+// The feathers that Flashes and Black act on.
+live in_hand: List<Feather> = if @picked_row is some(row) { @puzzle.clues.patch.rows[row].feathers } else { [@selected] }
+
+pub live census = Census.of(@in_hand, @pose, @sheet)
+pub live can_mark = @census.undecided > 0
 
 pub live scene = if @is_welcoming { Scene { ..@showcase, pose: @pose } } else { @puzzle_scene }
 
@@ -137,6 +145,13 @@ task face_forward {
   @pose = facing_forward
 }
 
+// This tab or another may be the one that finishes.
+task drop_row_at_finish {
+  run while @is_finished
+
+  drop_row()
+}
+
 pub fn begin() {
   @is_welcoming = false
   open(@bird)
@@ -152,7 +167,8 @@ fn bird_in_address() -> Bird? {
 pub fn open(next: Bird) {
   catch_up()
   if next != @bird {
-    (@bird, @pose, @selected, @is_noting) = (next, facing_forward, 0, false)
+    (@bird, @pose, @is_noting) = (next, facing_forward, false)
+    select(0)
     forget_past()
   }
 
@@ -213,7 +229,18 @@ pub fn turn_to(next: Pose) {
   save(Entry { ..@entry, seen_poses: @entry.seen_poses + [next] })
 }
 
-pub fn select(feather: Feather) { (@selected, @hint) = (feather, none) }
+pub fn select(feather: Feather) { (@selected, @picked_row, @hint) = (feather, none, none) }
+
+pub fn pick_row(row: Size) {
+  select(@puzzle.clues.patch.rows[row].feathers[0])
+  @picked_row = row
+}
+
+pub fn pick_next_row() {
+  (@picked_row, @hint) = (@puzzle.clues.patch.row_after(@picked_row, @selected), none)
+}
+
+pub fn drop_row() { @picked_row = none }
 
 pub fn toggle_noting() { @is_noting = not @is_noting }
 
@@ -247,7 +274,7 @@ pub fn choose(tilt: Tilt) {
 
 pub fn mark_as(verdict: Verdict) {
   if not @can_mark { return }
-  change_sheet((edit changed) => mark_feathers(edit changed, [@selected], verdict, @pose))
+  change_sheet((edit changed) => mark_feathers(edit changed, @in_hand, verdict, @pose))
 }
 
 pub fn erase() { change_selected((edit mark) => mark.erase()) }
@@ -288,6 +315,7 @@ pub fn redo_step() {
 // This selects the feather that changes, so that the player sees what was undone.
 fn go_back_to(version: Sheet) {
   @selected = version.first_difference(@sheet) else @selected
+  if not @in_hand.has(@selected) { drop_row() }
   save_sheet(version)
 }
 
@@ -295,7 +323,8 @@ fn go_back_to(version: Sheet) {
 // notebook.
 pub fn show_hint() {
   found = hint_for(@puzzle, @sheet) else return
-  (@known_sheet, @selected, @hint) = (@sheet, found.feather(), found)
+  select(found.feather())
+  (@known_sheet, @hint) = (@sheet, found)
   if found is :step(:turn(from, _), _) { turn_to(from.pose) }
   if found is :step(:count(count) | :turn(_, count), _) { turn_to(count.pose) }
 }

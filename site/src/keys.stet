@@ -10,6 +10,8 @@ pub type Action =
   | mark(Verdict)
   | move(Heading)
   | turn(steps: i8)
+  | next_row
+  | drop_row
   | note
   | erase
   | undo
@@ -25,6 +27,8 @@ pub live commands: List<Command<Action>> = all_tilts.map(
     command(:turn(1), "Turn right", "e"),
     command(:mark(:flashes), "Flashes", "f"),
     command(:mark(:black), "Black", "b"),
+    command(:next_row, "Pick the next row", "r"),
+    command(:drop_row, "Drop the row", "escape"),
     command(:note, "Notes", "n"),
     command(:erase, "Erase", "backspace"),
     command(:erase, "Erase", "delete"),
@@ -46,8 +50,8 @@ pub fn press(event: KeyEvent) {
 // Whether a key that's held acts again. A second tilt would take back the first, and a second
 // erasing would take the notes too.
 table repeats(chosen: Action) -> Bool {
-  :move(_) or :turn(_) or :undo or :redo             => true
-  :choose(_) or :mark(_) or :note or :erase or :hint => false
+  :move(_) or :turn(_) or :undo or :redo                                       => true
+  :choose(_) or :mark(_) or :next_row or :drop_row or :note or :erase or :hint => false
 }
 
 fn play(chosen: Action) {
@@ -56,6 +60,8 @@ fn play(chosen: Action) {
     :mark(verdict) => game.mark_as(verdict)
     :move(heading) => game.select(game.puzzle.clues.patch.moved(game.selected, heading))
     :turn(steps) => game.turn_to(turned(game.pose, steps))
+    :next_row => game.pick_next_row()
+    :drop_row => game.drop_row()
     :note => game.toggle_noting()
     :erase => game.erase()
     :undo => game.undo_step()

@@ -1,7 +1,9 @@
 // The steps that the page's tests share.
 import test_tabs { BrowserTab, TabStorageArea, TestColor, css, open_blank_tab, role, wait }
+import ./journal { read_journal }
 import ./rules/patch { Feather, Patch }
-import ./rules/species { Species, tiers_of }
+import ./rules/sheet { Mark }
+import ./rules/species { Bird, Species, tiers_of }
 import ./rules/tilt { Pose, Tilt }
 import ./scene/camera { Camera }
 import ./scene/layout { Layout, flower_at }
@@ -31,6 +33,17 @@ pub fn visit_with(area: TabStorageArea, saved: Str, address: Str = "/") -> Brows
   tab.visit(address)
   tab.set_frame_rate(4)
   tab
+}
+
+// The first bird's saved options, with a word for each feather, or a dot if it's blank.
+pub fn saved_options(tab: BrowserTab) -> Text {
+  text = tab.stored(:unsent, "feathers") else panic("the game has saved")
+  journal = read_journal(text) else panic("the game saves what it can read")
+  words = journal.entry_for(Bird { species: :bee, number: 1 }).sheet.marks.map(mark => {
+    if mark == Mark {} { "." } else { mark.options().tilts().map(tilt => "{tilt}").join("") }
+  })
+
+  words.join(" ")
 }
 
 pub fn layout_of(species: Species) -> Layout { Layout.of(Patch(tiers_of(species))) }
@@ -70,11 +83,21 @@ pub fn pick(tab: BrowserTab, name: Str) {
   click_at(tab, layout_of(:bee).feathers[feather_named(name[0])])
 }
 
+// Picks the count of a bee's row, such as "BDF".
+pub fn pick_count(tab: BrowserTab, name: Str) {
+  feathers = name.bytes.map(feather_named)
+  row = Patch(tiers_of(:bee)).rows.find_where(it => it.feathers.sorted() == feathers)
+  click_at(tab, layout_of(:bee).badges[row else panic("there's no such row")])
+}
+
 pub fn solve_first_bird(tab: BrowserTab) {
   for feather, tilt in first_answer { set_feather(tab, feather, tilt) }
 }
 
 pub fn status(tab: BrowserTab) -> Text { tab.texts(css(".progress p")).join(" ") }
+
+// This is empty if no row is picked.
+pub fn tally(tab: BrowserTab) -> Text { tab.texts(css(".tally")).join("") }
 
 pub fn spoken(tab: BrowserTab) -> Text { tab.texts(css("#selection")).join("") }
 
@@ -114,4 +137,10 @@ fn drawn_look(color_of: fn(Point) -> TestColor) -> Text {
   brightest = max(color.r, max(color.g, color.b))
   is_gray = color.g > color.r and (color.g - color.b).abs() < 12
   if brightest > 140 { "*" } else if brightest > 45 and is_gray { "?" } else { "." }
+}
+
+pub fn badge_look(tab: BrowserTab, row: Size) -> Text {
+  wait(1s)
+  color = color_at(tab, layout_of(:bee).badges[row] + Point { y: -20.0 })
+  if color.g > 180 { "open" } else if color.r > 180 { "broken" } else { "met" }
 }

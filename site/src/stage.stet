@@ -61,7 +61,7 @@ fn tap(point: Point) {
   match target {
     :flower(pose) => game.turn_to(pose)
     :feather(feather) => game.select(feather)
-    :badge(row) => game.select(game.puzzle.clues.patch.rows[row].feathers[0])
+    :badge(row) => game.pick_row(row)
   }
 }
 

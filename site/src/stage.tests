@@ -1,6 +1,6 @@
 import test_tabs { BrowserTab, css, wait }
 import ./player {
-  chosen_tilts, click_at, click_flower, color_at, drawn_feathers, layout_of, on_canvas, open_game,
+  badge_look, chosen_tilts, click_at, click_flower, color_at, drawn_feathers, layout_of, on_canvas, open_game,
   point_to, press_all, set_feather, shows_pose, solve_first_bird, status,
 }
 import ./rules/tilt { all_poses }
@@ -98,12 +98,6 @@ test "clicking a count selects the first feather of its row" {
   click_at(tab, layout_of(:bee).badges[8])
   tab.click("Tilt 2")
   expect drawn_feathers(tab) == "??????*"
-}
-
-fn badge_look(tab: BrowserTab, row: Size) -> Text {
-  wait(1s)
-  color = color_at(tab, layout_of(:bee).badges[row] + Point { y: -20.0 })
-  if color.g > 180 { "open" } else if color.r > 180 { "broken" } else { "met" }
 }
 
 test "a badge goes dark when its count is met, and red when it can't be" {

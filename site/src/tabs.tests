@@ -1,8 +1,11 @@
 // What one tab's work may do to another's.
 import json
 import test_tabs { BrowserTab }
-import ./journal { Journal, read_journal }
-import ./player { chosen_tilts, click_at, first_answer, layout_of, open_game, set_feather, status }
+import ./journal { Entry, Journal, read_journal }
+import ./player {
+  chosen_tilts, click_at, first_answer, layout_of, open_game, pick_count, saved_options,
+  set_feather, status, tally,
+}
 import ./rules/sheet { Mark, Sheet }
 import ./rules/species { Bird }
 import ./rules/tilt_set { TiltSet }
@@ -108,4 +111,45 @@ test "nothing that's pressed changes work that the tab hasn't yet shown" {
     tab.press("ctrl+z")
     expect saved_journal(tab).entry_for(first_bird).sheet == unseen.sheet
   }
+}
+
+test "two tabs share the rows that they mark, and each keeps its own picked row" {
+  set_time_limit(2m)
+  (first, second) = (open_game(), open_game())
+  pick_count(first, "BDF")
+  pick_count(second, "CDE")
+  first.click("Flashes")
+  expect tally(second) == "Count 1: 1 flashing, 2 undecided"
+  second.click("Black")
+  expect saved_options(first) == ". 234 15 234 15 234 ." and first.is_disabled("Undo")
+  expect tally(first) == "Count 3: 3 flashing, 0 undecided"
+}
+
+test "marking a row changes no feather that another tab marked unseen" {
+  set_time_limit(2m)
+  tab = open_game()
+  pick_count(tab, "BDF")
+
+  // The press is dropped if it would alter that feather, and otherwise goes round it.
+  (mark, after) = each(
+    (Mark { notes: TiltSet.of([1, 2]) }, ". . . . . 12 ."),
+    (Mark { tilt: 4 }, ". 234 . 234 . 4 ."),
+  )
+
+  var unseen = Journal {}.entry_for(first_bird)
+  unseen.sheet.marks[5] = mark
+  tab.store(:unsent, "feathers", json.encode(Journal { entries: [unseen] }), is_heard: false)
+  tab.click("Flashes")
+  expect saved_options(tab) == after
+}
+
+test "a row is dropped when another tab finishes the throat" {
+  tab = open_game()
+  pick_count(tab, "BDF")
+  for sheet in [Sheet.filled_with(first_answer), Sheet.blank(7)] {
+    entry = Entry { bird: first_bird, sheet }
+    tab.store(:unsent, "feathers", json.encode(Journal { entries: [entry] }))
+  }
+
+  expect status(tab) == "0 of 7 feathers set" and tally(tab) == ""
 }

@@ -196,6 +196,13 @@ pub fn Patch.rows_through(self, feather: Feather) -> List<Size> {
   found
 }
 
+// Steps through a feather's across, rising and falling rows, and then none.
+pub fn Patch.row_after(self, row: Size?, feather: Feather) -> Size? {
+  claim if result is some(next) { @rows.get(next) is some(it) and it.feathers.has(feather) }
+
+  @rows_through(feather).first_where(next => row.map(present => next > present) else true)
+}
+
 pub type Heading = left | right | up | down
 
 // Where an arrow key leads. Up and down zigzag, so as to stay in one column.

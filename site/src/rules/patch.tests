@@ -28,6 +28,19 @@ test "every feather is in one row of each direction" {
   }
 }
 
+test "a feather's rows come in turn, and then none" {
+  patch = Patch(tiers_of(each(Species.all)))
+  for feather in 0..patch.size() {
+    var row: Size? = none
+    for direction in [Direction.across, :rising, :falling] {
+      row = patch.row_after(row, feather)
+      expect row.map(position => patch.rows[position].direction) == direction
+    }
+
+    expect patch.row_after(row, feather) is none
+  }
+}
+
 test "arrows stop at the edge, and going down and back up returns" {
   expect Heading.all.map(heading => rosette().moved(0, heading)) == [0, 1, 0, 3]
   expect Heading.all.map(heading => rosette().moved(3, heading)) == [2, 4, 0, 5]

@@ -88,7 +88,11 @@ pub live can_undo = @history.can_undo()
 pub live can_redo = @history.can_redo()
 
 // The feathers that Flashes and Black act on.
-live in_hand: List<Feather> = if @picked_row is some(row) { @puzzle.clues.patch.rows[row].feathers } else { [@selected] }
+live in_hand: List<Feather> = if @picked_row is some(row) {
+  @puzzle.clues.patch.rows[row].feathers
+} else {
+  [@selected]
+}
 
 pub live census = Census.of(@in_hand, @pose, @sheet)
 pub live can_mark = @census.undecided > 0
@@ -104,7 +108,9 @@ live puzzle_scene = Scene {
   sheet: @sheet,
   pose: @pose,
   is_on_show: @is_finished,
-  overlay: Overlay.of(@puzzle.clues, @sheet, @noting, @pose, @selected).citing(@hint),
+  overlay: Overlay.of(@puzzle.clues, @sheet, @noting, @pose, @selected)
+    .picking(@picked_row)
+    .citing(@hint),
 }
 
 task arrive {

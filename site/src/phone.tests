@@ -2,7 +2,7 @@
 import json
 import test_tabs { BoundingBox, BrowserTab, css, open_blank_tab, open_tab, wait }
 import ./journal { Entry, Journal }
-import ./player { click_at, layout_of, on_canvas, set_feather, status, visit_with }
+import ./player { click_at, layout_of, on_canvas, set_feather, status, tally, visit_with }
 import ./rules/sheet { Sheet }
 import ./rules/species { Bird }
 import ./scene/point { Point }
@@ -68,6 +68,13 @@ fn is_caption_clear(tab: BrowserTab) -> Bool {
   }
 
   true
+}
+
+// Taps this many pixels below the count 7 of fiery no. 3, which is the lowest on the right.
+fn tap_below_seven(tab: BrowserTab, pixels: F64) {
+  place = on_canvas(tab, layout_of(:fiery).badges[20])
+  tab.finger_down(css("canvas"), place.x, place.y + pixels)
+  tab.finger_up()
 }
 
 test "a hint is on screen with the throat that it explains, and then the tilts are" {
@@ -155,4 +162,13 @@ test "both notices leave the throat and the buttons clear" {
   phone = Phone { tab, width, height }
   expect tab.count(css(".toast")) == 2
   expect phone.shows_throat_with([".toast", ".progress p", ".tilts button", ".tools button"])
+}
+
+test "a tap that hits nothing picks a count within 22 pixels, whatever the bird's size" {
+  set_time_limit(2m)
+  tab = open_phone(each(sizes), "/?bird=fiery&no=3").tab
+  tap_below_seven(tab, 23.0)
+  expect tally(tab) == ""
+  tap_below_seven(tab, 21.0)
+  expect tally(tab) == "Count 7: 0 flashing, 7 undecided"
 }

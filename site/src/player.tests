@@ -132,11 +132,15 @@ fn drawn_look(color_of: fn(Point) -> TestColor) -> Text {
   below_notes = color_of(Point { y: 0.25 })
   if below_notes.r < below_notes.g < below_notes.b - 25 < 70 { return "-" }
 
-  // This spot is clear of the number, the shaft and the threads.
-  color = color_of(Point { x: 0.26, y: 0.15 })
-  brightest = max(color.r, max(color.g, color.b))
-  is_gray = color.g > color.r and (color.g - color.b).abs() < 12
-  if brightest > 140 { "*" } else if brightest > 45 and is_gray { "?" } else { "." }
+  // These spots are clear of the number, the shaft and the threads. A loop may cross one of them.
+  (left, right) = (color_of(Point { x: -0.26, y: 0.15 }), color_of(Point { x: 0.26, y: 0.15 }))
+  if is_gray(left) or is_gray(right) { "?" } else if brightness(right) > 140 { "*" } else { "." }
+}
+
+fn brightness(color: TestColor) -> Int { max(color.r, max(color.g, color.b)) }
+
+fn is_gray(color: TestColor) -> Bool {
+  45 < brightness(color) <= 140 and color.g > color.r and (color.g - color.b).abs() < 12
 }
 
 pub fn badge_look(tab: BrowserTab, row: Size) -> Text {

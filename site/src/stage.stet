@@ -5,13 +5,16 @@ import ./game
 import ./paint/body { Coat }
 import ./paint/picture { draw_picture }
 import ./scene/camera { Camera }
-import ./scene/layout { pose_facing }
+import ./scene/layout { Target, pose_facing }
 import ./scene/motion { Motion }
 import ./scene/point { Point }
 import ./scene/scene { Scene }
 
 // All that one drawing of the picture depends on.
 data Frame { scene: Scene, motion: Motion, size: Point, pixel_ratio: F64 }
+
+// A tap that hits nothing picks a count within this many of the page's pixels.
+const count_reach = 22.0
 
 var pointers = gestures.Pointers.new()
 var is_over_target = false
@@ -24,7 +27,7 @@ pub view Stage() {
     on.mount={await animate(element)}
     on.pointerdown={@pointers.press(event)}
     on.pointermove={move_pointer(event)}
-    on.pointerup={if @pointers.lift(event) { tap(point_of(event)) }}
+    on.pointerup={if @pointers.lift(event) { tap(event) }}
     on.pointercancel={@pointers.cancel(event)}
     on.contextmenu={forget_press(event)}
   ></canvas>
@@ -35,19 +38,25 @@ pub view Stage() {
   }
 }
 
-fn point_of(event: PointerEvent) -> Point {
+fn camera_of(event: PointerEvent) -> Camera {
   retreat = if game.scene.is_on_show { 1.0 } else { 0.0 }
-  camera = Camera.fitting(Point { x: event.width, y: event.height }, retreat)
-  camera.to_scene(Point { x: event.x, y: event.y })
+  Camera.fitting(Point { x: event.width, y: event.height }, retreat)
+}
+
+fn point_of(event: PointerEvent) -> Point {
+  camera_of(event).to_scene(Point { x: event.x, y: event.y })
+}
+
+fn target_of(event: PointerEvent) -> Target? {
+  game.scene.layout.target_near(point_of(event), count_reach / camera_of(event).scale)
 }
 
 // A bird on show always follows the pointer. In play it follows only a drag, so that the counts
 // hold still while the player reaches for a feather.
 fn move_pointer(event: PointerEvent) {
-  point = point_of(event)
   is_dragging = @pointers.move(event) is not none
-  if is_dragging or game.scene.is_on_show { game.turn_to(pose_facing(point.x)) }
-  @is_over_target = game.scene.layout.target_at(point) is not none
+  if is_dragging or game.scene.is_on_show { game.turn_to(pose_facing(point_of(event).x)) }
+  @is_over_target = target_of(event) is not none
 }
 
 // The browser's menu takes the release of a mouse's button. A finger's long press opens none here.
@@ -55,9 +64,9 @@ fn forget_press(event: PointerEvent) {
   if not event.touch { @pointers = gestures.Pointers.new() }
 }
 
-fn tap(point: Point) {
-  if game.scene.is_on_show { return game.turn_to(pose_facing(point.x)) }
-  target = game.scene.layout.target_at(point) else return
+fn tap(event: PointerEvent) {
+  if game.scene.is_on_show { return game.turn_to(pose_facing(point_of(event).x)) }
+  target = target_of(event) else return
   match target {
     :flower(pose) => game.turn_to(pose)
     :feather(feather) => game.select(feather)

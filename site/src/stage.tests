@@ -1,8 +1,11 @@
 import test_tabs { BrowserTab, css, wait }
+import ./paint/overlay { color_of }
 import ./player {
-  badge_look, chosen_tilts, click_at, click_flower, color_at, drawn_feathers, layout_of, on_canvas, open_game,
-  point_to, press_all, set_feather, shows_pose, solve_first_bird, status,
+  badge_look, chosen_tilts, click_at, click_flower, color_at, drawn_feathers, layout_of, on_canvas,
+  open_game, pick_count, point_to, press_all, set_feather, shows_pose, solve_first_bird, status,
 }
+import ./rules/patch { Patch }
+import ./rules/species { tiers_of }
 import ./rules/tilt { all_poses }
 import ./scene/layout { flower_at }
 
@@ -161,4 +164,41 @@ test "threads run along the selected feather's rows, or just the row of a hint" 
   // The first rising row has no flash in pose 2, which is the first count to leave only two tilts.
   tab.click("Hint")
   expect beaded(tab) == [0, 2]
+}
+
+// The rows that have a line of their own color along both sides, between their last two feathers.
+fn looped(tab: BrowserTab) -> List<Int> {
+  wait(1s)
+  layout = layout_of(:bee)
+  var found = List<Int>()
+  for position, row in Patch(tiers_of(:bee)).rows {
+    [end, before, ..] =
+      row.feathers.reversed().map(feather => layout.feathers[feather]) else continue
+    along = (end - before) / (end - before).length()
+
+    // A count or the outline may cover part of a side.
+    has_sides = [-0.5, 0.5].all(side => [0.0, 0.5, 1.0].any(part => {
+      offset = Point { x: -along.y, y: along.x } * side * layout.pitch
+      color = color_at(tab, before.toward(end, part) + offset)
+      "#{color.r.hex(2)}{color.g.hex(2)}{color.b.hex(2)}" == color_of(row.direction)
+    }))
+
+    if has_sides { found.push(position) }
+  }
+
+  found
+}
+
+test "a picked row has a loop round it, and the only thread" {
+  set_time_limit(2m)
+  tab = open_game()
+  wait(2s)
+  pick_count(tab, "BDF")
+  expect looped(tab) == [4] and beaded(tab) == [1, 3, 5]
+  tab.press("r")
+  expect looped(tab) == [6] and beaded(tab) == [1, 4]
+  tab.press("r")
+  expect looped(tab) == [] and beaded(tab) == [0, 1, 3, 4, 5]
+  tab.press("r")
+  expect looped(tab) == [0] and beaded(tab) == [0, 1]
 }

@@ -1,5 +1,6 @@
 // The puzzle's marks, which lie over the bird: counts, tilts, notes and warnings.
 import browser
+import math { pi }
 import ../rules/patch { Direction, Feather }
 import ../rules/sheet { Mark }
 import ../rules/tilt { Tilt }
@@ -29,6 +30,7 @@ pub fn draw_overlay(pen: Pen, scene: Scene, motion: Motion) {
   pen.line_cap = :round
   pen.line_join = :round
   for row in scene.overlay.traced_rows { draw_thread(pen, scene, row) }
+  if scene.overlay.picked_row is some(row) { draw_loop(pen, scene, row) }
   draw_outline(pen, scene, motion, scene.overlay.selected, [])
   if scene.overlay.dashed is some(feather) {
     draw_outline(pen, scene, motion, feather, [10.0, 16.0])
@@ -61,6 +63,27 @@ fn draw_thread(pen: Pen, scene: Scene, row: Size) {
   stroke_path(pen, thread, "rgb(0 0 0 / 0.35)", 6.0)
   stroke_path(pen, thread, color_of(badge.row.direction), 2.6)
   for bead in beads { fill_circle(pen, bead, 5.0, color_of(badge.row.direction)) }
+}
+
+// A loop goes round the picked row, and not over it, so that each feather keeps its look.
+fn draw_loop(pen: Pen, scene: Scene, picked_row: Size) {
+  row = scene.overlay.badges[picked_row].row
+  centers = row.feathers.map(feather => scene.layout.feathers[feather])
+  radius = scene.layout.pitch / 2.0
+  path = Path2D()
+
+  // It runs along one side and round the end, and then does the same on the way back.
+  for line in [centers, centers.reversed()] {
+    last = line.size - 1
+    for place, center in line {
+      side = (line[min(place + 1, last)] - line[max(place - 1, 0)]).angle() - pi / 2.0
+      path.arc(center.x, center.y, radius, side, if place == last { side + pi } else { side })
+    }
+  }
+
+  path.close_path()
+  stroke_path(pen, path, "rgb(0 0 0 / 0.7)", 11.0)
+  stroke_path(pen, path, color_of(row.direction), 6.0)
 }
 
 fn draw_outline(pen: Pen, scene: Scene, motion: Motion, feather: Feather, dashes: [F64]) {

@@ -73,3 +73,11 @@ pub fn Layout.target_at(self, point: Point) -> Target? {
   if (nearest - point).length() > @pitch * 0.65 { return none }
   :feather(try @feathers.find(nearest))
 }
+
+// What's at the point, or else the nearest count whose middle is within `reach` of it.
+pub fn Layout.target_near(self, point: Point, reach: F64) -> Target? {
+  if @target_at(point) is some(target) { return target }
+  nearest = try @badges.min_by(center => (center - point).length())
+  if (nearest - point).length() > reach { return none }
+  :badge(try @badges.find(nearest))
+}

@@ -9,6 +9,22 @@ test "pointing at a thing finds that thing" {
   expect layout.target_at(Point { x: -300.0, y: 320.0 }) is none
 }
 
+test "a near miss finds the nearest count, but never in place of what was hit" {
+  layout = Layout.of(Patch(tiers_of(each(Species.all))))
+  for column in -32..=32 {
+    for line in 0..=95 {
+      point = Point { x: F64(column), y: F64(line) } * 10.0
+      distances = layout.badges.map(badge => (badge - point).length())
+      match (layout.target_at(point), layout.target_near(point, 56.0)) {
+        (some(hit), found) => expect found == hit
+        (none, some(:badge(row))) =>
+          expect distances.all(other => distances[row] <= min(other, 56.0))
+        (none, found) => expect found is none and distances.all(distance => distance > 56.0)
+      }
+    }
+  }
+}
+
 test "feathers look as if they touch just when the rules say that they do" {
   patch = Patch(tiers_of(each(Species.all)))
   layout = Layout.of(patch)

@@ -35,6 +35,7 @@ pub data Overlay {
   badges: List<Badge> = [],
   selected: Feather = 0,
   traced_rows: List<Size> = [],
+  picked_row: Size? = none,
   dashed: Feather? = none,
   clashes: List<(Feather, Feather)> = [],
   broken_poses: List<Pose> = [],
@@ -61,6 +62,14 @@ pub fn Overlay.of(
     clashes: clashes(clues.patch, sheet, noting),
     broken_poses: review.broken_poses(clues, sheet, noting),
   }
+}
+
+// A picked row is the only one that's traced.
+pub fn Overlay.picking(take self, picked_row: Size?) -> Overlay {
+  claim identical(result, Overlay { ..old self, traced_rows: result.traced_rows, picked_row })
+
+  row = picked_row else return Overlay { ..self, picked_row }
+  Overlay { ..self, traced_rows: [row], picked_row }
 }
 
 // A hint's step shows only the row or the neighbor that it reasons from.

@@ -49,6 +49,7 @@
 .verdicts .black { background: #182242; color: var(--foreground) }
 .verdicts button:enabled:hover { border-color: white; box-shadow: 0 0 0 1px white }
 .tally { margin: 0 0 0 0.25rem; font-size: 0.875rem; line-height: 1.25 }
+.tally span { white-space: nowrap }
 
 .tools { display: grid; grid-auto-flow: column; grid-auto-columns: 1fr; gap: 0.4rem }
 .tools button { flex-direction: column; gap: 0.15rem; height: auto; padding: 0.45rem 0; font-size: 0.8rem }

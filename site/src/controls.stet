@@ -73,7 +73,10 @@ view Verdicts() {
       "Black"
     </button>
     <p class="tally" role="status" style.color={@badge.map(it => color_of(it.row.direction))}>
-      if @badge is some(badge) { {words.tally(badge.flashing, game.census)} }
+      if @badge is some(badge) {
+        if badge.flashing is some(count) { "Count {count}: " } else { "Count hidden: " }
+        <span>"{game.census.flashing} flashing, {game.census.undecided} undecided"</span>
+      }
     </p>
   </div>
 }

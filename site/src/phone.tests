@@ -2,7 +2,9 @@
 import json
 import test_tabs { BoundingBox, BrowserTab, css, open_blank_tab, open_tab, wait }
 import ./journal { Entry, Journal }
-import ./player { click_at, layout_of, on_canvas, set_feather, status, tally, visit_with }
+import ./player {
+  click_at, drawn_feathers, layout_of, on_canvas, set_feather, spoken, status, tally, visit_with,
+}
 import ./rules/sheet { Sheet }
 import ./rules/species { Bird }
 import ./scene/point { Point }
@@ -171,4 +173,37 @@ test "a tap that hits nothing picks a count within 22 pixels, whatever the bird'
   expect tally(tab) == ""
   tap_below_seven(tab, 21.0)
   expect tally(tab) == "Count 7: 0 flashing, 7 undecided"
+}
+
+const marking_parts: List<Text> = [
+  ".progress p", ".tilts button", ".verdicts button", ".tools button",
+]
+
+test "a row is tallied and marked on screen with the whole throat, whose feathers keep their size" {
+  set_time_limit(2m)
+  (size, least_pitch) = each(((390, 740), 37.6), ((320, 568), 25.2))
+  phone = open_phone(size, "/?bird=fiery&no=3")
+  tab = phone.tab
+  tap_below_seven(tab, 0.0)
+  expect tally(tab) == "Count 7: 0 flashing, 7 undecided"
+  expect phone.shows_throat_with(marking_parts + [".tally"])
+  pitch = on_canvas(tab, Point { x: layout_of(:fiery).pitch }) - on_canvas(tab, Point {})
+  expect pitch.x >= least_pitch
+
+  tab.tap("Flashes")
+  expect tally(tab) == "Count 7: 7 flashing, 0 undecided"
+  expect spoken(tab) == "Line 7, feather 4: noted as 2, 3 or 4, flashing"
+  expect drawn_feathers(tab, :fiery)
+    == "+??? ?+??? ??+??? ???+??? ???+?? ???+? ???+".replace(" ", "")
+}
+
+test "the longest tally, and the longest heading in its place, push nothing off any screen" {
+  set_time_limit(3m)
+  phone = open_phone(each(more_sizes), "/?bird=fiery&no=3")
+  phone.tab.click("Notes")
+  expect phone.shows_throat_with(marking_parts + [".pad h2"])
+  phone.tab.press("r")
+  expect tally(phone.tab) == "Count hidden: 0 flashing, 4 undecided"
+  expect phone.shows_throat_with(marking_parts + [".tally"])
+  expect not phone.tab.overflows_horizontally(css("html"))
 }

@@ -4,7 +4,6 @@ import ./rules/comparing { tilt_darkened_by_turn, tilt_lit_by_turn }
 import ./rules/deduction { Fact }
 import ./rules/hint { Hint }
 import ./rules/patch { Feather, Patch }
-import ./rules/review { Census }
 import ./rules/sheet { Mark, Sheet }
 import ./rules/tally { Finding }
 import ./rules/tilt { Pose, flashes, tilts_flashing_in }
@@ -28,12 +27,6 @@ pub fn warning(broken_poses: [Pose], clash_count: Size) -> Text? {
   } else {
     "Counts in poses {poses} can’t be met."
   }
-}
-
-// `count` is none if it's hidden.
-pub fn tally(count: Size?, census: Census) -> Text {
-  number = if count is some(flashing) { "{flashing}" } else { "hidden" }
-  "Count {number}: {census.flashing} flashing, {census.undecided} undecided"
 }
 
 // What starting over would erase.

@@ -30,6 +30,26 @@ pub view Help() {
           "when it’s met, and red when it can’t be. A small blank one is hidden in this pose, but those that "
           "show always force every feather, so you never have to guess."
         </p>
+        <h3>"Mark what flashes"</h3>
+        <p>
+          "A feather’s options are its tilt, or else its notes, or else all five. "
+          <b>"Flashes"</b>
+          " (F) keeps just those that flash in this pose, and "
+          <b>"Black"</b>
+          " (B) just those that don’t. They become its notes, or its tilt if only one is left. A noted feather "
+          "glints silver if all of its notes flash, and is dimmed to blue if none does. Otherwise it’s "
+          "undecided, and only then do these buttons change it."
+        </p>
+        <h3>"A row at a time"</h3>
+        <p>
+          "Pick a count, even a hidden one, to pick its row, or press R to step through the outlined feather’s "
+          "rows. Flashes and Black then mark every undecided feather in that row, which is tallied beside "
+          "them. Pick a feather, or press Escape, to drop the row."
+        </p>
+        <p>
+          "Counts and warnings go by your notes as well as your tilts. While Notes is on, the outlined "
+          "feather’s notes get no warning, since you may not have finished them."
+        </p>
         <details><summary>"Keys"</summary><shortcuts.Sheet commands={keys.commands}/></details>
       </article>
       <footer><button on.click={@is_open = false}>"Close"</button></footer>

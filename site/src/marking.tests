@@ -84,3 +84,13 @@ test "turning Notes off has the outlined feather's notes judged, in the notebook
   expect status(tab) == "A count in pose 3 can’t be met."
   expect tab.texts(css(".count.broken")) == ["3", "3"]
 }
+
+test "the help explains marking, and lists its keys" {
+  tab = open_game()
+  tab.click("How to play")
+  expect tab.is_visible("Mark what flashes") and tab.is_visible("A row at a time")
+  tab.click("Keys")
+  for label in ["Flashes", "Black", "Pick the next row", "Drop the row"] {
+    expect tab.has_text(css("dialog dl"), label)
+  }
+}

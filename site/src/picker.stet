@@ -3,8 +3,7 @@ import icons { Icon }
 import widgets/dialog
 import ./game
 import ./rules/species { Bird, Species, feather_count }
-import ./rules/tilt { all_tilts }
-import ./scene/plumage { plumage_of }
+import ./scene/plumage { swatch_of }
 
 pub view Picker() {
   var is_open = false
@@ -101,6 +100,6 @@ view UnderWay(on.pick) {
 
 view Swatch(species: Species) {
   <span class="swatch" aria-hidden="true">
-    for tilt in all_tilts { <i style.--hue={plumage_of(species).hue_of(tilt)}></i> }
+    for place, hue in swatch_of(species) key place { <i style.--hue={hue}></i> }
   </span>
 }

@@ -59,3 +59,24 @@ test "the list leads once to every bird that has unfinished work, and to no fini
   set_feather(tab, 6, 2)
   expect offered(tab) == (usual + ["Bee no. 7", "Bee no. 8"]).sorted()
 }
+
+// The hues of the swatch at this place in the list.
+fn swatch_hues(tab: BrowserTab, place: Int) -> List<Int> {
+  List.filled_by(5, feather => {
+    style =
+      tab.attribute(css(".choice:nth-child({place}) i:nth-child({feather + 1})"), "style") else ""
+    style.replace("--hue:", "").replace(";", "").trim().to_int() else panic("a feather has a hue")
+  })
+}
+
+test "any two swatches differ by an eighth of the color wheel in most of their feathers" {
+  tab = open_game()
+  tab.click("Choose a bird")
+  swatches = List.filled_by(5, place => swatch_hues(tab, place + 1))
+  for later, hues in swatches {
+    for others in swatches[..later] {
+      gaps = List.filled_by(5, feather => (hues[feather] - others[feather]).abs())
+      expect gaps.count(gap => 45 <= gap <= 315) >= 3
+    }
+  }
+}

@@ -1,5 +1,5 @@
 import test_tabs { BrowserTab, css, wait }
-import ./paint/overlay { color_of }
+import ./paint/overlay { loop_color_of }
 import ./player {
   badge_look, chosen_tilts, click_at, click_flower, color_at, drawn_feathers, layout_of, on_canvas,
   open_game, pick_count, point_to, press_all, set_feather, shows_pose, solve_first_bird, status,
@@ -180,7 +180,7 @@ fn looped(tab: BrowserTab) -> List<Int> {
     has_sides = [-0.5, 0.5].all(side => [0.0, 0.5, 1.0].any(part => {
       offset = Point { x: -along.y, y: along.x } * side * layout.pitch
       color = color_at(tab, before.toward(end, part) + offset)
-      "#{color.r.hex(2)}{color.g.hex(2)}{color.b.hex(2)}" == color_of(row.direction)
+      "#{color.r.hex(2)}{color.g.hex(2)}{color.b.hex(2)}" == loop_color_of(row.direction)
     }))
 
     if has_sides { found.push(position) }

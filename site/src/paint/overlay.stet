@@ -24,6 +24,13 @@ pub table color_of(direction: Direction) -> Literal {
   :falling => "#e9cfff"
 }
 
+// These are deeper, so that the white outline and a silver feather stand apart from the loop.
+pub table loop_color_of(direction: Direction) -> Literal {
+  :across  => "#ffc226"
+  :rising  => "#2eb0ff"
+  :falling => "#c46bff"
+}
+
 pub fn draw_overlay(pen: Pen, scene: Scene, motion: Motion) {
   pen.save()
   pen.global_alpha = 1.0 - motion.show
@@ -83,7 +90,7 @@ fn draw_loop(pen: Pen, scene: Scene, picked_row: Size) {
 
   path.close_path()
   stroke_path(pen, path, "rgb(0 0 0 / 0.7)", 11.0)
-  stroke_path(pen, path, color_of(row.direction), 6.0)
+  stroke_path(pen, path, loop_color_of(row.direction), 6.0)
 }
 
 fn draw_outline(pen: Pen, scene: Scene, motion: Motion, feather: Feather, dashes: [F64]) {

@@ -8,7 +8,6 @@ import ./tilt { Pose, Tilt, flashes }
 pub type Verdict = flashes | black
 
 pub fn mark_feathers(edit sheet: Sheet, feathers: [Feather], verdict: Verdict, pose: Pose) {
-  require every feather in feathers { feather < sheet.marks.size }
   claim sheet.marks.size == old sheet.marks.size
   claim every feather, before in old sheet.marks {
     if feathers.has(feather) and is_undecided(before, pose) {
@@ -24,12 +23,19 @@ pub fn mark_feathers(edit sheet: Sheet, feathers: [Feather], verdict: Verdict, p
       and any tilt: Tilt { after.options().has(tilt) }
   }
 
-  for feather in feathers {
-    sheet.marks[feather] = narrowed(sheet.marks[feather], verdict, pose)
-  }
+  sheet.marks = List.filled_by(sheet.marks.size, feather => {
+    mark = sheet.marks[feather]
+    if feathers.has(feather) { narrowed(mark, verdict, pose) } else { mark }
+  })
 }
 
 fn narrowed(mark: Mark, verdict: Verdict, pose: Pose) -> Mark {
+  claim if is_undecided(mark, pose) {
+    is_narrowed(mark, result, verdict, pose)
+  } else {
+    result == mark
+  }
+
   if mark.look_in(pose) != :undecided { return mark }
   left = mark.options().filter(tilt => flashes(tilt, pose) == (verdict == :flashes))
 

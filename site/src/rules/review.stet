@@ -28,6 +28,28 @@ fn firm_options(sheet: Sheet, noting: Feather?, feather: Feather) -> TiltSet {
   sheet.options_of(feather)
 }
 
+// A feather that's flashing or black by its options is so with any of these tilts.
+proof fn census_bounds_count(
+  count: Count,
+  clues: Clues,
+  sheet: Sheet,
+  noting: Feather?,
+  tilts: [Tilt],
+) {
+  require clues.counts.has(count) and solves(tilts, clues) and is_part_of(sheet, tilts)
+  claim not is_broken(count, clues, sheet, noting)
+
+  row = clues.patch.rows[count.row].feathers
+  prove every feather in row {
+    feather < tilts.size and firm_options(sheet, noting, feather).has(tilts[feather])
+  }
+
+  prove row.count(feather => all_flash(firm_options(sheet, noting, feather), count.pose))
+    <= count.flashing
+  prove row.count(feather => none_flashes(firm_options(sheet, noting, feather), count.pose))
+    <= row.size - count.flashing
+}
+
 // Too many of the row's feathers are flashing in the count's pose, or too many are black.
 spec fn is_broken(count: Count, clues: Clues, sheet: Sheet, noting: Feather?) -> Bool {
   row = clues.patch.rows.get(count.row)?.feathers else return false
@@ -44,6 +66,10 @@ pub fn Census.of(row: [Feather], pose: Pose, sheet: Sheet, noting: Feather? = no
     == row.count(feather => all_flash(firm_options(sheet, noting, feather), pose))
   claim row.size - result.flashing - result.undecided
     == row.count(feather => none_flashes(firm_options(sheet, noting, feather), pose))
+  claim (result.undecided == 0) == every feather in row {
+    options = firm_options(sheet, noting, feather)
+    all_flash(options, pose) or none_flashes(options, pose)
+  }
 
   Census {
     flashing: row.count(
@@ -73,6 +99,14 @@ pub fn standing_of(count: Count, clues: Clues, sheet: Sheet, noting: Feather?) -
         all_flash(options, count.pose) or none_flashes(options, count.pose)
       })
 
+  prove every tilts: List<Tilt> {
+    if clues.counts.has(count) and solves(tilts, clues) and is_part_of(sheet, tilts) {
+      not is_broken(count, clues, sheet, noting)
+    }
+  } by {
+    census_bounds_count(count, clues, sheet, noting, tilts)
+  }
+
   row = clues.feathers_in(count)
   firm = Census.of(row, count.pose, sheet, noting: noting)
   if not (firm.flashing <= count.flashing <= firm.flashing + firm.undecided) { return :broken }
@@ -97,7 +131,9 @@ pub fn clashes(patch: Patch, sheet: Sheet, noting: Feather?) -> List<(Feather, F
       }
     }
 
+    spec earlier = found
     for b in a..patch.size() {
+      invariant every pair in earlier { found.has(pair) }
       invariant every done in a..b {
         if is_clash(patch, sheet, noting, a, done) { found.has((a, done)) }
       }
@@ -111,17 +147,23 @@ pub fn clashes(patch: Patch, sheet: Sheet, noting: Feather?) -> List<(Feather, F
 
 fn is_clash(patch: Patch, sheet: Sheet, noting: Feather?, a: Feather, b: Feather) -> Bool {
   claim result
-    == (patch.are_touching(a, b) and every one: Tilt {
-      every other: Tilt {
-        if firm_options(sheet, noting, a).has(one) and firm_options(sheet, noting, b).has(other) {
-          (one - other).abs() > 2
-        }
-      }
-    })
+    == (patch.are_touching(a, b)
+      and are_far_apart(firm_options(sheet, noting, a), firm_options(sheet, noting, b)))
 
   if not patch.are_touching(a, b) { return false }
   (first, second) = (firm_options(sheet, noting, a), firm_options(sheet, noting, b))
   not first.any(one => second.any(other => may_touch(one, other)))
+}
+
+// Every tilt of one is over two steps from every tilt of the other.
+spec fn are_far_apart(first: TiltSet, second: TiltSet) -> Bool {
+  opaque
+
+  every one: Tilt {
+    every other: Tilt {
+      not (first.has(one) and second.has(other)) or (one - other).abs() > 2
+    }
+  }
 }
 
 pub fn is_finished(puzzle: Puzzle, sheet: Sheet) -> Bool {
@@ -163,11 +205,49 @@ pub proof fn full_sheet_is_finished_or_warned(
     }
   }
 
+  prove every feather, tilt in tilts { firm_options(sheet, noting, feather).is_only(tilt) }
   prove every count in puzzle.clues.counts {
     is_broken(count, puzzle.clues, sheet, noting) != agrees(tilts, puzzle.clues.patch, count)
+  } by {
+    full_row_is_exact(count, puzzle.clues, sheet, noting, tilts)
+  }
+
+  prove every a, one in tilts {
+    every b, other in tilts {
+      are_far_apart(firm_options(sheet, noting, a), firm_options(sheet, noting, b))
+        == ((one - other).abs() > 2)
+    }
   }
 
   prove is_finished(puzzle, sheet) == solves(tilts, puzzle.clues)
+}
+
+// With one option for each feather, every one of a row is either flashing or black.
+proof fn full_row_is_exact(
+  count: Count,
+  clues: Clues,
+  sheet: Sheet,
+  noting: Feather?,
+  tilts: [Tilt],
+) {
+  require clues.counts.has(count) and tilts.size == clues.patch.size()
+  require every feather, tilt in tilts { firm_options(sheet, noting, feather).is_only(tilt) }
+  claim is_broken(count, clues, sheet, noting) != agrees(tilts, clues.patch, count)
+
+  row = clues.patch.rows[count.row].feathers
+  prove every feather in row {
+    feather < tilts.size and firm_options(sheet, noting, feather).has(tilts[feather])
+  }
+
+  prove every feather in row {
+    all_flash(firm_options(sheet, noting, feather), count.pose)
+      == ((tilts[feather] - count.pose).abs() <= 1)
+  }
+
+  prove every feather in row {
+    none_flashes(firm_options(sheet, noting, feather), count.pose)
+      == ((tilts[feather] - count.pose).abs() > 1)
+  }
 }
 
 // A player who hasn't ruled out any true tilt is never warned.

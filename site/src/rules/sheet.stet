@@ -20,6 +20,8 @@ pub fn Sheet.filled_with(tilts: [Tilt]) -> Sheet {
 pub fn Sheet.tilt_of(self, feather: Feather) -> Tilt? { @marks.get(feather)?.tilt }
 
 pub fn Sheet.options_of(self, feather: Feather) -> TiltSet {
+  claim if feather < @marks.size { result == @marks[feather].options() }
+
   if @marks.get(feather) is some(mark) { mark.options() } else { any_tilt }
 }
 

@@ -15,8 +15,8 @@ pub table plumage_of(species: Species) -> Plumage {
 
 pub fn Plumage.hue_of(self, tilt: Tilt) -> F64 { @throat[tilt - 1] }
 
-// The hues that stand for a species in the list of birds. The first three throats are much alike, so
-// each of those has just the colors that mark it out.
+// The hues that stand for a species in the list of birds. The first three throats are much alike,
+// so each of those has just the colors that mark it out.
 pub table swatch_of(species: Species) -> [F64; 5] {
   :bee    => [46, 46, 46, 188, 188]
   :ruby   => [348, 348, 348, 348, 348]

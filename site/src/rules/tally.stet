@@ -96,6 +96,7 @@ pub proof fn Tally.rules_out_more(
   require are_within(narrow, wide) and @rules_out(row, wide, feather, tilt)
   claim @rules_out(row, narrow, feather, tilt)
 
+  // No feather can add less than it could, or more.
   prove every other, tilts in narrow { @least(tilts) >= @least(wide[other]) }
   prove every other, tilts in narrow { @most(tilts) <= @most(wide[other]) }
 

@@ -43,7 +43,7 @@ question closes and nothing is erased.
 
 A feather's *options* are its tilt, or else its notes, or else all five. In a pose it's *flashing* if all
 of its options flash, *black* if none does, and otherwise *undecided*. An unset feather that's flashing
-glints, and one that's black is dimmed.
+glints silver, and one that's black is dimmed to blue.
 
 **Flashes and Black** change only undecided feathers, whether Notes is on or off, and are disabled if
 there's none to change. If several options are left, they become the feather's notes. If one is, the
@@ -53,7 +53,8 @@ feather with none, or consult the answer.
 
 **A row** is picked by its count, even a hidden one, which also outlines its first feather. A tap that
 hits nothing picks the nearest count whose middle is within 22 pixels. R steps through the outlined
-feather's across, rising and falling rows, and then none. Either way, a hint that's showing goes.
+feather's across, rising and falling rows, and then none. A picked row has a loop round it, and picking
+one puts away any hint.
 
 Flashes and Black then act on every undecided feather in the row, even if that breaks a count. The tilts
 and Erase still act on the outlined feather alone. The row is tallied beside the buttons, as in "Count 3:
@@ -123,8 +124,9 @@ a hint, nothing is proved to end, or never to panic.
 - The flashing and touching rules are as stated above, and the head stops at either end.
 - For any widths of tiers, each row runs straight from edge to edge, and each feather is in exactly one
   row of each direction. A feather touches just those that are next to it along its rows.
-- The glow that a feather fades toward is full if it flashes, and otherwise nothing. That it gets there
-  is only tested.
+- The glow that a set feather fades toward is full if it flashes, and otherwise nothing. An unset one
+  fades toward a glint if all of its options flash, and toward dim if none does. That they get there is
+  only tested.
 
 **The puzzle**
 
@@ -135,11 +137,23 @@ a hint, nothing is proved to end, or never to panic.
 - Each row's badge is given that row's count for the pose, or no number if that's hidden.
 - A throat counts as finished exactly when every feather has that solution's tilt.
 
+**Flashes and Black**
+
+- Each undecided feather that they're given keeps exactly the options that flash, or are black, and is
+  set exactly when one is left. No other feather changes. Which feathers they're given is only tested.
+- They never bring back a tilt that was ruled out, or leave a feather with none. They can't consult the
+  answer, since they aren't given the puzzle.
+- A tally's two numbers are how many of the feathers that it's given are flashing, and undecided.
+- Any row that R picks has the outlined feather on it. The order is only tested.
+
 **Warnings and the notebook**
 
-- A count is judged broken exactly when too many of its row flash or too many are black, and met exactly
-  when the row is all set and agrees with it. It's never broken while all that's set is right.
-- The clashes that are found are exactly the touching pairs that are set over two steps apart.
+- A count is judged broken exactly when too many of its row are flashing or too many are black, leaving
+  out notes that may be half written. It's met exactly when, with all notes counted, none of its row is
+  undecided and it isn't broken.
+- The clashes that are found are exactly the touching pairs whose options are all over two steps apart,
+  again leaving out notes that may be half written. Whose notes those are is only tested.
+- There's no broken count and no clash while every feather's options include its true tilt.
 - A full throat that isn't finished always has a broken count or a clash.
 - "Must hold" has exactly the tilts that a rise or a fall between two seen, neighboring poses reveals,
   and each really is in that row.
@@ -175,15 +189,17 @@ a hint, nothing is proved to end, or never to panic.
 - What the question of starting over says, that it closes when another tab changes the feathers, and that
   a yes erases only the work that was shown.
 - What choosing a tilt or a note does to a feather, and Undo.
+- What picks a row and what drops it, the 22 pixels, and that a row's marks are one move that tabs share.
 - Which of the possible steps a hint picks, and its wording.
-- That the throat is in view with a hint, a warning and the tilts, and that the captions are clear of the
-  vine, on five upright screens from 320 by 568 to 768 by 1024. A phone on its side has a desk's layout.
+- That the throat is in view with a hint, a warning, the tilts, Flashes, Black and the tally, and that the
+  captions are clear of the vine, on five upright screens from 320 by 568 to 768 by 1024. A phone on its
+  side has a desk's layout.
 - Where the feathers and badges are placed, and all that the page shows and does. Tests in Chromium play
   by mouse, touch and keys, in two tabs and on a phone's screen, and read back the notebook, the messages
   and the canvas. They read the counts, tilts, notes and poses off the canvas by their pixels, which has
   been tried with DejaVu Sans and Liberation Sans as the system's font.
 
-The bird itself was checked by eye.
+The bird itself was checked by eye, and so were the swatches, whose hues are also tested to be far apart.
 
 ## The code
 

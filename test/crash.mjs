@@ -91,14 +91,14 @@ for (const [past, begin] of Object.entries(pasts)) {
     await browser.press("3");
     await browser.visit("/?bird=ruby&no=5");
     await browser.shows("0 of 12 feathers set");
-    await browser.press("ArrowRight 4 ArrowLeft n 2 n e q");
-    await browser.shows("noted as 2", "1 of 12 feathers set");
+    await browser.press("ArrowRight 4 ArrowLeft n 5 n e q");
+    await browser.shows("noted as 5", "1 of 12 feathers set");
     const before = await everything(browser);
     assert.match(before, /1 finished.*1 of 27 feathers set · no. 812/s);
 
     await crash(browser);
     await browser.visit("/");
-    await browser.shows("noted as 2", "no. 5");
+    await browser.shows("noted as 5", "no. 5");
     assert.equal(await everything(browser), before);
 
     // The visit after a crash may come by a link, whose bird is then the last one opened.

@@ -17,6 +17,9 @@ const earlier_save = `{"last_opened":{"species":"costas","number":812},"entries"
 
 fn bird_name(tab: BrowserTab) -> Text { tab.texts(css(".bird-name")).join("") }
 
+// The earlier save's note is wrong, so a warning takes the place of this number in the status.
+fn set_count(tab: BrowserTab) -> Text { tab.attribute(css("progress"), "value") else "" }
+
 fn erase_two_feathers(tab: BrowserTab) {
   for key in ["backspace", "right", "backspace"] { tab.press(key) }
 }
@@ -25,10 +28,11 @@ test "all that an earlier version saved is there, before and after it's saved af
   tab = visit_with(:local, earlier_save)
   for _ in 0..2 {
     expect not tab.is_visible("Set your first throat") and tab.count(css(".toast")) == 0
-    expect bird_name(tab) == "Costa’s hummingbird no. 812" and status(tab) == "2 of 27 feathers set"
+    expect bird_name(tab) == "Costa’s hummingbird no. 812" and set_count(tab) == "2"
+    expect status(tab) == "A count in pose 3 can’t be met."
     expect chosen_tilts(tab) == ["2"] and tab.count(css("[aria-label='Not read yet']")) == 9
     click_at(tab, layout_of(:costas).feathers[2])
-    expect tab.texts(css("#selection")) == ["Line 1, feather 3: noted as 5"]
+    expect tab.texts(css("#selection")) == ["Line 1, feather 3: noted as 5, black"]
     tab.click("Choose a bird")
     expect tab.texts(css(".choice"))[0].ends_with("no. 2 1 finished")
 
@@ -49,7 +53,7 @@ test "an earlier version's save never brings back work that has since been chang
   tab = visit_with(:local, earlier_save)
   erase_two_feathers(tab)
   tab.reload()
-  expect status(tab) == "0 of 27 feathers set"
+  expect set_count(tab) == "0"
 
   // Nor does it stand in for a newer text that can't be read.
   tab.store(:unsent, "feathers", "\{")
@@ -64,15 +68,15 @@ test "an earlier version's work can be played on while there's no room to save i
   tab.set_storage_full(true)
   tab.visit("/")
   tab.set_frame_rate(4)
-  expect status(tab) == "2 of 27 feathers set"
+  expect set_count(tab) == "2"
   erase_two_feathers(tab)
-  expect status(tab) == "0 of 27 feathers set"
+  expect set_count(tab) == "0"
 
   tab.set_storage_full(false)
   tab.click("Tilt 3")
   tab.reload()
   tab.click("Choose a bird")
-  expect status(tab) == "1 of 27 feathers set" and tab.texts(css(".badge")) == ["1 finished"]
+  expect set_count(tab) == "1" and tab.texts(css(".badge")) == ["1 finished"]
 }
 
 test "work that comes back after a crash leads to its last bird, unless a link names another" {

@@ -66,6 +66,7 @@ isn't saved, and each tab has its own.
 or too many are black, and met when it isn't broken and none is undecided. Touching feathers clash when
 every option of one is over two steps from every option of the other. There's never a warning while every
 feather's options include its true tilt. A throat is finished only when every feather is set.
+Notes that an earlier version saved are judged in the same way, so old work may open with a new warning.
 
 While Notes is on, the outlined feather's notes may be half written, so they break no count and make no
 clash. They still glint, are tallied and can meet a count. A count that they would have broken looks

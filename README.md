@@ -10,6 +10,15 @@ out every tilt. The finished throat shimmers as it follows your pointer.
 
 It's written in Stet, whose pages are experimental. It has been tried only in Chromium.
 
+## A question for the owner
+
+**Is it all right that "Hide the zeros" leaves a zero showing where the bird needs it?** It was asked to
+hide every 0, but the brief hides counts only while the visible ones still force every feather. With no
+zeros, ruby no. 20 has two solutions and Anna's no. 2 has four, so the brief's rule was kept. Of the first
+100 birds of each species, that leaves a zero on no bee, 4 rubies, 14 Anna's, 25 Costa's and 71
+fiery-throateds. It's usually just one, and at most four. To hide those too, the page would have to show
+other counts in their place, or else let the player guess.
+
 ## How to play
 
 - **Turn the head** by picking a flower, by dragging sideways, or with Q and E. The counts round the
@@ -22,6 +31,7 @@ It's written in Stet, whose pages are experimental. It has been tried only in Ch
 - **Compare neighboring poses** in the notebook, which writes down the counts of that feather's three
   rows as you see them. If a count rises from pose 2 to pose 3, its row must hold a 4.
 - **Hint** (H) explains the next step, or points out a wrong feather.
+- **Hide the zeros**, in the list of birds, does without the free moves that a count of 0 gives.
 
 On a phone that's held upright, the throat, the warning line, the tilt buttons, Flashes, Black and the
 tally are on one screen. A hint takes the place of those buttons, and the page scrolls back to the throat
@@ -72,6 +82,22 @@ While Notes is on, the outlined feather's notes may be half written, so they bre
 clash. They still glint, are tallied and can meet a count. A count that they would have broken looks
 open, and never met.
 
+## Hiding the zeros
+
+The switch is off until the player turns it on. It then hides the counts of 0 in every pose of whichever
+bird is open, apart from any that the bird needs. The zeros are tried a row at a time, with each row's
+poses in order, and each is hidden if the counts that are left still force every feather. So the same
+ones always stay, whatever the player has marked. No other count changes.
+
+A hidden zero looks and reads like any other hidden count. It's never met or broken, and neither "Must
+hold" nor a hint uses it. A bird has the same answer and the same saved work either way, and counts as
+finished once.
+
+Switching takes effect at once, and puts away any hint, in other tabs too. It changes no tilt or note,
+isn't a step for Undo, and leaves the list open and all else as it was. It's one setting for all birds and
+tabs, and isn't in the address. It's saved apart from the work, outlasts a crash as that does, and is off
+if it can't be read.
+
 ## Saved work
 
 Saved work outlasts a crash, apart from a move in the last moment before it. What the crash took comes
@@ -100,7 +126,7 @@ be lost.
    That's so in every pose, and tilts never wrap around.
 2. In a solution, touching feathers differ by at most two steps. The page lets you break this while
    you work, and marks the place.
-3. The setter hides a count only if the visible ones still force every feather.
+3. The setter hides a count only if the visible ones still force every feather. So does "Hide the zeros".
 
 The brief leaves some things open, and these are the choices made here:
 

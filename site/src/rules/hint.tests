@@ -23,6 +23,18 @@ test "hints alone finish a bird of each species" {
   expect is_finished(puzzle, sheet)
 }
 
+test "hints finish a bird whose zeros are hidden, and never cite one" {
+  puzzle = set_puzzle(Bird { species: each(Species.all), number: each(1..4) }).hiding_zeros()
+  var sheet = Sheet.blank(puzzle.answer.size)
+  while hint_for(puzzle, sheet) is some(hint) {
+    if hint is :step(:turn(from, _), _) { expect puzzle.clues.counts.has(from) }
+    if hint is :step(:count(count) | :turn(_, count), _) { expect puzzle.clues.counts.has(count) }
+    hint.apply(edit sheet)
+  }
+
+  expect is_finished(puzzle, sheet)
+}
+
 test "hints finish a throat whatever the player has put on it" (marks: [(Tilt?, List<Tilt>); 7]) {
   var sheet = Sheet { marks: marks.map(((tilt, notes)) => Mark { tilt, notes: TiltSet.of(notes) }) }
   follow_hints(rosette(), edit sheet)

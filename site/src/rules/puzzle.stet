@@ -41,6 +41,16 @@ pub fn Puzzle.hiding(self, count: Count) -> Puzzle? {
   Puzzle.of(@clues.without(count), @answer)
 }
 
+// The same puzzle with its counts of 0 hidden, apart from any that it needs.
+pub fn Puzzle.hiding_zeros(self) -> Puzzle {
+  var puzzle = copy self
+  for count in @clues.counts {
+    if count.flashing == 0 and puzzle.hiding(count) is some(harder) { puzzle = harder }
+  }
+
+  puzzle
+}
+
 // Takes every step that there is, until none of them rules out any more.
 fn deduce(clues: Clues) -> List<TiltSet> {
   claim result.size == clues.patch.size()

@@ -34,6 +34,17 @@ test "a plain search finds exactly one solution" {
   expect count_solutions(puzzle.clues, edit tilts) == 1
 }
 
+test "a zero stays if hiding it would leave more than one solution" {
+  (bird, solutions_without) =
+    each((Bird { species: :ruby, number: 20 }, 2), (Bird { species: :annas, number: 2 }, 4))
+
+  clues = set_puzzle(bird).hiding_zeros().clues
+  [zero] = clues.counts.filter(count => count.flashing == 0) else panic("just one zero stays")
+  var tilts = List<Int>()
+  expect count_solutions(clues, edit tilts) == 1
+  expect count_solutions(clues.without(zero), edit tilts) == solutions_without
+}
+
 test "each species has its size, and hides its share of the counts" {
   puzzles = Species.all.map(species => set_puzzle(Bird { species, number: 1 }))
   expect puzzles.map(puzzle => puzzle.answer.size) == [7, 12, 19, 27, 37]

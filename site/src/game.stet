@@ -18,7 +18,8 @@ import ./words
 
 var history = undo.History<Sheet>.new()
 
-// The hint that's showing. It goes when the sheet, the selection or the picked row changes.
+// The hint that's showing. It goes when the sheet, the counts, the selection or the picked row
+// changes.
 pub var hint: Hint? = none
 
 // The sheet that the history leads to, and that the hint or the question of starting over is about.
@@ -32,6 +33,12 @@ live saved = storage.slot(
   area: :unsent,
   on.outside_change: hear_outside_change(),
 )
+
+// This is apart from the journal, so that saving it can't overwrite another tab's move.
+live saved_switch =
+  storage.slot("feathers-hides-zeros", false, area: :unsent, on.outside_change: dismiss_hint())
+
+pub live hides_zeros = @saved_switch.value
 
 // What earlier versions saved. It's left as it is, and counts only until `saved` has any text.
 var earlier_text = Storage.get(:local, "feathers")
@@ -77,7 +84,8 @@ pub var is_noting = false
 // The feather whose notes may be half written.
 pub live noting: Feather? = if @is_noting { @selected } else { none }
 
-pub live puzzle = set_puzzle(@bird)
+live puzzle_as_set = set_puzzle(@bird)
+pub live puzzle = if @hides_zeros { @puzzle_as_set.hiding_zeros() } else { @puzzle_as_set }
 live entry = @journal.entry_for(@bird)
 live layout = Layout.of(@puzzle.clues.patch)
 
@@ -202,6 +210,7 @@ fn hear_outside_change() {
 // frozen, what an earlier version saved, or the fact that work was lost.
 fn catch_up() {
   @untouched_since = none
+  @saved_switch.read_again()
   @saved.read_again()
   if @saved.found is none or @saved.is_unreadable { @saved.set(@journal) }
   @earlier_text = none
@@ -249,6 +258,11 @@ pub fn pick_next_row() {
 pub fn drop_row() { @picked_row = none }
 
 pub fn toggle_noting() { @is_noting = not @is_noting }
+
+pub fn switch_zeros(are_hidden: Bool) {
+  @saved_switch.set(are_hidden)
+  @hint = none
+}
 
 // Makes a change as one step for Undo. If it would alter a mark that the player hasn't seen, it's
 // dropped, and they see that mark instead.

@@ -5,11 +5,11 @@ import ./player {
 
 with test_tabs
 
-fn counts(tab: BrowserTab) -> Text {
+pub fn counts(tab: BrowserTab) -> Text {
   tab.texts(css(".count")).chunks(5).map(row => row.join("")).list().join(" ")
 }
 
-fn held_tilts(tab: BrowserTab, line: Int) -> List<Text> {
+pub fn held_tilts(tab: BrowserTab, line: Int) -> List<Text> {
   tab.texts(css("tr[aria-rowindex='{line + 1}'] .held b"))
 }
 

@@ -17,7 +17,7 @@ fn count_on(tab: BrowserTab, species: Species, row: Size) -> Text {
 }
 
 // Each row's count in this pose, or a dot if it's hidden.
-fn counts_in(tab: BrowserTab, species: Species, pose: Pose) -> Text {
+pub fn counts_in(tab: BrowserTab, species: Species, pose: Pose) -> Text {
   click_flower(tab, pose)
   wait(2s)
   List.filled_by(layout_of(species).badges.size, row => count_on(tab, species, row)).join("")

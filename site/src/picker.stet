@@ -24,6 +24,7 @@ pub view Picker() {
       <div class="choices">
         for species in Species.all { <Choice species={species} on.pick={@is_open = false}/> }
       </div>
+      <ZeroSwitch/>
       <UnderWay on.pick={@is_open = false}/>
       <footer>
         <button
@@ -68,6 +69,21 @@ view Choice(species: Species, on.pick) {
     </span>
     if @finished > 0 { <span class="badge success">"{@finished} finished"</span> }
   </button>
+}
+
+view ZeroSwitch() {
+  <label class="zeros">
+    <input
+      type="checkbox"
+      role="switch"
+      aria-label="Hide the zeros"
+      aria-describedby="needed-zeros"
+      checked={game.hides_zeros}
+      on.change={game.switch_zeros(checked)}
+    />
+    "Hide the zeros"
+    <small id="needed-zeros">"A zero stays if the bird needs it."</small>
+  </label>
 }
 
 // The unfinished work that no species' button leads to, such as that on a friend's bird.

@@ -90,6 +90,11 @@ pub fn pick_count(tab: BrowserTab, name: Str) {
   click_at(tab, layout_of(:bee).badges[row else panic("there's no such row")])
 }
 
+// Turns "Hide the zeros" on or off.
+pub fn switch_zeros(tab: BrowserTab) {
+  for target in ["Choose a bird", "Hide the zeros", "Close"] { tab.click(target) }
+}
+
 pub fn solve_first_bird(tab: BrowserTab) {
   for feather, tilt in first_answer { set_feather(tab, feather, tilt) }
 }

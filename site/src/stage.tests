@@ -123,7 +123,7 @@ test "a finished throat follows the pointer, and flashes by the same rule" {
 }
 
 // A warning is a red disc with a mark down its middle, so this looks just to one side.
-fn has_warning(tab: BrowserTab, center: Point) -> Bool {
+pub fn has_warning(tab: BrowserTab, center: Point) -> Bool {
   color = color_at(tab, center + Point { x: 7.0 })
   (color.r, color.g, color.b) == (216, 30, 54)
 }

@@ -197,6 +197,21 @@ test "a row is tallied and marked on screen with the whole throat, whose feather
     == "+??? ?+??? ??+??? ???+??? ???+?? ???+? ???+".replace(" ", "")
 }
 
+test "the switch that hides the zeros is on screen as the list opens, and a finger turns it" {
+  set_time_limit(2m)
+  phone = open_phone(each(sizes), "/?bird=bee&no=1")
+  tab = phone.tab
+  tab.tap("Choose a bird")
+  wait(1s)
+  (box, list) = (tab.bounding_box(css(".zeros")), tab.bounding_box(css("dialog")))
+  expect box.height >= 44.0 and not tab.overflows_horizontally(css("dialog"))
+  expect 0.0 <= list.y <= box.y and box.y + box.height <= list.y + list.height <= F64(phone.height)
+  for is_on in [true, false] {
+    tab.tap("Hide the zeros")
+    expect tab.is_checked("Hide the zeros") == is_on
+  }
+}
+
 test "the longest tally, and the longest heading in its place, push nothing off any screen" {
   set_time_limit(3m)
   phone = open_phone(each(more_sizes), "/?bird=fiery&no=3")

@@ -12,7 +12,7 @@ h3 { font-size: 1rem; font-weight: 500 }
 .choice[aria-current] { border-color: var(--input) }
 .choice small { display: block; white-space: normal }
 
-.zeros { padding: 0.75rem; border-top: 1px solid var(--border) }
+.zeros { padding: 0.25rem 0.75rem 0.75rem; border-bottom: 1px solid var(--border) }
 
 /* Five small feathers, with three above and two below. */
 .swatch { display: flex; flex: none; flex-wrap: wrap; justify-content: center; width: 2.25rem }

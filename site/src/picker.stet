@@ -21,10 +21,10 @@ pub view Picker() {
   if @is_open {
     <dialog.Dialog aria-label="Choose a bird" on.close={@is_open = false}>
       <h2>"Choose a bird"</h2>
+      <ZeroSwitch/>
       <div class="choices">
         for species in Species.all { <Choice species={species} on.pick={@is_open = false}/> }
       </div>
-      <ZeroSwitch/>
       <UnderWay on.pick={@is_open = false}/>
       <footer>
         <button
@@ -55,6 +55,7 @@ view Choice(species: Species, on.pick) {
 
   <button
     class="plain choice"
+    autofocus={species == Species.all[0]}
     aria-label={species.title}
     aria-current={if species == game.bird.species { "true" }}
     on.click={

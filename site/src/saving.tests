@@ -6,7 +6,7 @@ with test_tabs
 
 // The page wrote this while it still saved in :local. The first bee is finished, and Costa's no.
 // 812 has two tilts, a note and a second pose.
-const earlier_save = `{"last_opened":{"species":"costas","number":812},"entries":[`
+pub const earlier_save = `{"last_opened":{"species":"costas","number":812},"entries":[`
   + `{"bird":{"species":"bee","number":1},"sheet":{"marks":[`
   + [4, 2, 5, 3, 1, 4, 2].map(tilt => "\{\"tilt\":{tilt},\"notes\":\{\"bits\":0}}").join(",")
   + `]},"seen_poses":[3],"was_finished":true,"is_replay":false},`

@@ -50,6 +50,13 @@ pub view Help() {
           "Counts and warnings go by your notes as well as your tilts. While Notes is on, the outlined "
           "feather’s notes get no warning, since you may not have finished them."
         </p>
+        <h3>"Hide the zeros"</h3>
+        <p>
+          "A count of 0 is a free move. To do without those, turn on "
+          <b>"Hide the zeros"</b>
+          " in the list of birds, and they look like any other hidden count. A zero stays only if the bird "
+          "needs it, so you still never have to guess. You can switch at any time, and your work is kept."
+        </p>
         <details><summary>"Keys"</summary><shortcuts.Sheet commands={keys.commands}/></details>
       </article>
       <footer><button on.click={@is_open = false}>"Close"</button></footer>

@@ -147,3 +147,10 @@ test "switching leaves the list open, and the play, the saved work, Undo and Red
   for _ in 0..4 { tab.click("Undo") }
   expect saved_options(tab) == ". . . . . . ." and tab.is_disabled("Undo")
 }
+
+test "the help explains the switch, and why a zero may stay" {
+  tab = open_game()
+  tab.click("How to play")
+  expect tab.has_text(css(".help"), "turn on Hide the zeros in the list of birds")
+  expect tab.has_text(css(".help"), "A zero stays only if the bird needs it")
+}

@@ -54,6 +54,11 @@ pub fn Clues.without(self, hidden: Count) -> Clues {
   Clues { patch: @patch, counts: @counts.filter(count => count != hidden) }
 }
 
+// These clues are for the same throat as the others, and have no count that those lack.
+pub spec fn Clues.is_within(self, other: Clues) -> Bool {
+  @patch == other.patch and every count in @counts { other.counts.has(count) }
+}
+
 // This is none if that count is hidden.
 pub fn Clues.count_at(self, row: Size, pose: Pose) -> Count? {
   claim (result is none) == every count in @counts { count.row != row or count.pose != pose }

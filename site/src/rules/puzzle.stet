@@ -21,6 +21,15 @@ pub spec fn is_forced(clues: Clues, answer: [Tilt]) -> Bool {
   }
 }
 
+// So a count that's needed stays needed when others are hidden.
+proof fn more_counts_still_force(fewer: Clues, more: Clues, answer: [Tilt]) {
+  about is_forced(fewer, answer), is_forced(more, answer)
+
+  require fewer.is_within(more) and is_forced(fewer, answer)
+
+  claim is_forced(more, answer)
+}
+
 // This is none unless step-by-step reasoning leads from the clues to this answer.
 pub fn Puzzle.of(clues: Clues, answer: [Tilt]) -> Puzzle? {
   claim (result is not none) == (solves(answer, clues) and is_forced(clues, answer))
@@ -32,8 +41,12 @@ pub fn Puzzle.of(clues: Clues, answer: [Tilt]) -> Puzzle? {
   if is_settled { Puzzle { clues, answer } } else { none }
 }
 
+// Without this count, the others wouldn't force every feather.
+spec fn Puzzle.needs(self, count: Count) -> Bool { not is_forced(@clues.without(count), @answer) }
+
 // The same puzzle with one count hidden, or none if it needs that count.
 pub fn Puzzle.hiding(self, count: Count) -> Puzzle? {
+  claim (result is none) == @needs(count)
   claim if result is some(harder) {
     harder.answer == @answer and harder.clues == @clues.without(count)
   }
@@ -43,8 +56,24 @@ pub fn Puzzle.hiding(self, count: Count) -> Puzzle? {
 
 // The same puzzle with its counts of 0 hidden, apart from any that it needs.
 pub fn Puzzle.hiding_zeros(self) -> Puzzle {
+  claim result.answer == @answer and result.clues.is_within(@clues)
+  claim every count in @clues.counts { count.flashing == 0 or result.clues.counts.has(count) }
+  claim every count in result.clues.counts { count.flashing != 0 or result.needs(count) }
+
+  // A puzzle that can do without all of its zeros is left with none.
+  claim every fewer: Clues {
+    has_no_zero = every count in fewer.counts { count.flashing != 0 }
+    if has_no_zero and fewer.is_within(@clues) and is_forced(fewer, @answer) {
+      every count in result.clues.counts { count.flashing != 0 }
+    }
+  }
+
   var puzzle = copy self
-  for count in @clues.counts {
+  for done, count in @clues.counts {
+    invariant every earlier in @clues.counts[..done] {
+      if earlier.flashing == 0 and puzzle.clues.counts.has(earlier) { puzzle.needs(earlier) }
+    }
+
     if count.flashing == 0 and puzzle.hiding(count) is some(harder) { puzzle = harder }
   }
 

@@ -97,6 +97,9 @@ pub fn Badge.of(clues: Clues, sheet: Sheet, noting: Feather?, row: Size, pose: P
     clues.counts.has(count) and result.standing == standing_of(count, clues, sheet, noting)
   }
 
+  // A hidden count is never met or broken, so its badge gives nothing away.
+  claim if result.flashing is none { result.standing == :open }
+
   count = clues.count_at(row, pose)
   Badge {
     row: clues.patch.rows[row],

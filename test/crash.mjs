@@ -32,6 +32,22 @@ test("a feather that was set 8 seconds before a crash is there on the next visit
   await browser.shows("1 of 7 feathers set");
 });
 
+test("the zeros are still hidden after a crash", async (context) => {
+  const browser = await startBrowser(context);
+  await browser.visit("/");
+  await browser.click("Set your first throat");
+  await browser.press("3");
+  await browser.shows("A count in pose 2 can’t be met.");
+  await browser.click("hummingbird");
+  await browser.shows("Hide the zeros");
+  await browser.evaluate(`document.querySelector("[role=switch]").click()`);
+  await crash(browser);
+  await browser.visit("/");
+
+  // The count that this feather breaks is a zero.
+  await browser.shows("1 of 7 feathers set");
+});
+
 // Leaves text on disk where earlier versions of the page kept their work.
 async function saveAsBefore(browser, text) {
   await browser.visit("/licenses.txt");

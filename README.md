@@ -164,6 +164,15 @@ a hint, nothing is proved to end, or never to panic.
 - Each row's badge is given that row's count for the pose, or no number if that's hidden.
 - A throat counts as finished exactly when every feather has that solution's tilt.
 
+**Hiding the zeros**
+
+- What's left is a puzzle with the same throat and the same answer, so all that's proved here of puzzles,
+  warnings and hints holds for it. That it's still forced is checked for each zero, by the setter's check.
+- Every other count stays, and none is added.
+- A zero stays only if the other counts that are left wouldn't force every feather without it. A bird
+  that can do without all of its zeros is left with none.
+- A hidden count's badge is never met or broken. That it's drawn and read out like any other is only tested.
+
 **Flashes and Black**
 
 - Each undecided feather that they're given keeps exactly the options that flash, or are black, and is
@@ -217,6 +226,9 @@ a hint, nothing is proved to end, or never to panic.
   a yes erases only the work that was shown.
 - What choosing a tilt or a note does to a feather, and Undo.
 - What picks a row and what drops it, the 22 pixels, and that a row's marks are one move that tabs share.
+- That the switch changes no tilt or note, leaves Undo, Redo and the picked row alone and puts a hint away,
+  that it's saved and shared between tabs, and that it can be turned by touch and by keys. No real screen
+  reader has been tried.
 - Which of the possible steps a hint picks, and its wording.
 - That the throat is in view with a hint, a warning, the tilts, Flashes, Black and the tally, and that the
   captions are clear of the vine, on five upright screens from 320 by 568 to 768 by 1024. A phone on its

@@ -142,45 +142,45 @@ The brief leaves some things open, and these are the choices made here:
 
 ## What's proved
 
-`stet prove` proves these for every input. All but the last are about values, and stop short of the
-page: that it passes the right ones, and shows what comes back, is only tested. Apart from the search for
-a hint, nothing is proved to end, or never to panic.
+`stet prove` proves these for every input. All but the last are about what the game works out. That the
+page works from the right bird, pose and feathers, and shows the results, is only tested. Apart from the
+search for a hint, nothing is proved never to hang or stop with an error.
 
 **The throat**
 
 - The flashing and touching rules are as stated above, and the head stops at either end.
-- For any widths of tiers, each row runs straight from edge to edge, and each feather is in exactly one
-  row of each direction. A feather touches just those that are next to it along its rows.
-- The glow that a set feather fades toward is full if it flashes, and otherwise nothing. An unset one
-  fades toward a glint if all of its options flash, and toward dim if none does. That they get there is
-  only tested.
+- Each row runs from edge to edge without a gap, and each feather is in exactly one row of each
+  direction. A feather touches just those that are next to it along its rows.
+- At rest, a set feather is fully lit if it flashes, and otherwise black. An unset one glints if all of
+  its options flash, and is dimmed if none does. That the fading comes to rest is only tested.
 
 **The puzzle**
 
 - Every puzzle has exactly one set of tilts that agrees with its visible counts and the touching rule.
   Single steps reach it, in whatever order they're taken.
-- The setter checks that each time it hides a count. The check passes exactly the clues that force every
-  feather, and it leaves no count, turn or touching pair out of its reasoning.
+- The setter checks this each time it hides a count. The check passes exactly when single steps still
+  reach the answer.
 - Each row's badge is given that row's count for the pose, or no number if that's hidden.
 - A throat counts as finished exactly when every feather has that solution's tilt.
 
 **Hiding the zeros**
 
-- What's left is a puzzle with the same throat and the same answer, so all that's proved here of puzzles,
-  warnings and hints holds for it. That it's still forced is checked for each zero, by the setter's check.
+- The bird keeps its throat and its answer, and all that's proved here of puzzles, warnings and hints
+  still holds. Each zero is hidden only if it passes the setter's check.
 - Every other count stays, and none is added.
-- A zero stays only if the other counts that are left wouldn't force every feather without it. A bird
-  that can do without all of its zeros is left with none.
+- A zero stays only if single steps wouldn't reach the answer without it, even where that would still be
+  the only solution. If they reach it with no zeros at all, none stays.
 - A hidden count's badge is never met or broken. That it's drawn and read out like any other is only tested.
 
 **Flashes and Black**
 
-- Each undecided feather that they're given keeps exactly the options that flash, or are black, and is
-  set exactly when one is left. No other feather changes. Which feathers they're given is only tested.
+- Each undecided feather that they act on keeps exactly the options that flash, or are black, and is
+  set exactly when one is left. No other feather changes. That they act on the outlined feather, or the
+  picked row, is only tested.
 - They never bring back a tilt that was ruled out, or leave a feather with none. They can't consult the
   answer, since they aren't given the puzzle.
-- A tally's two numbers are how many of the feathers that it's given are flashing, and undecided.
-- Any row that R picks has the outlined feather on it. The order is only tested.
+- A row's tally says how many of its feathers are flashing, and how many are undecided.
+- Any row that R picks has the outlined feather on it. That it steps through all three is only tested.
 
 **Warnings and the notebook**
 
@@ -200,15 +200,17 @@ a hint, nothing is proved to end, or never to panic.
 - A hint never blames a feather that's right, and never rules out a true tilt. A step rules out only
   what its one count, turn or neighbor does, given what the player has marked. That the page outlines
   the hint's feather is only tested.
-- Taking a hint writes its conclusions, or erases the mistake, and changes no other feather.
+- Taking a hint erases the mistake, or marks what follows from the step, and changes nothing else. A step
+  may mark several feathers of its row, although its words speak only of the outlined one.
 - Each hint that's taken brings the throat nearer to the answer, so hints alone finish any sheet.
 
 **Saved work**
 
-- Putting one bird's work in the journal leaves every other bird's as it was, and recording which bird
-  is open changes no work.
-- The step that starts a bird over is taken only after the player has answered yes to a question. That
-  nothing else blanks a throat is only tested.
+- Recording one bird's work leaves every other bird's as it was, and recording which bird is open changes
+  no work. Keeping that record in the browser is only tested, and two tabs that save at the same instant
+  can lose a move, even on different birds.
+- "Start this one over" erases nothing until the player has answered yes. That nothing else blanks a
+  throat is only tested.
 
 ## What's only tested
 

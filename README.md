@@ -10,15 +10,6 @@ out every tilt. The finished throat shimmers as it follows your pointer.
 
 It's written in Stet, whose pages are experimental. It has been tried only in Chromium.
 
-## A question for the owner
-
-**Is it all right that "Hide the zeros" leaves a zero showing where the bird needs it?** It was asked to
-hide every 0, but the brief hides counts only while the visible ones still force every feather. With no
-zeros, ruby no. 20 has two solutions and Anna's no. 2 has four, so the brief's rule was kept. Of the first
-100 birds of each species, that leaves a zero on no bee, 4 rubies, 14 Anna's, 25 Costa's and 71
-fiery-throateds. It's usually just one, and at most four. To hide those too, the page would have to show
-other counts in their place, or else let the player guess.
-
 ## How to play
 
 - **Turn the head** by picking a flower, by dragging sideways, or with Q and E. The counts round the
@@ -87,7 +78,8 @@ open, and never met.
 The switch is off until the player turns it on. It then hides the counts of 0 in every pose of whichever
 bird is open, apart from any that the bird needs. The zeros are tried a row at a time, with each row's
 poses in order, and each is hidden if the counts that are left still force every feather. So the same
-ones always stay, whatever the player has marked. No other count changes.
+ones always stay, whatever the player has marked, and they needn't be the fewest possible. No other count
+changes.
 
 A hidden zero looks and reads like any other hidden count. It's never met or broken, and neither "Must
 hold" nor a hint uses it. A bird has the same answer and the same saved work either way, and counts as

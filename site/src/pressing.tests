@@ -1,19 +1,24 @@
 // What a press on the picture does in play: a click, a turn of the head, or nothing.
+import math { pi, tau }
+import random
 import test_tabs { BrowserTab, css, open_blank_tab }
 import ./notebook { counts }
 import ./player {
   click_flower, layout_of, on_canvas, open_game, press_all, saved_options, shows_pose, spoken,
   status, tally,
 }
-import ./scene/point { Point }
+import ./rules/tilt { all_poses }
+import ./scene/layout { flower_at }
+import ./scene/point { Point, mix }
 
 with test_tabs
 
-fn open_bee_on_phone(size: (Int, Int)) -> BrowserTab {
+fn open_on_phone(size: (Int, Int), address: Str = "/?bird=bee&no=1") -> BrowserTab {
   tab = open_blank_tab()
   tab.add_touch_screen()
   tab.resize(size.0, size.1)
-  tab.visit("/?bird=bee&no=1")
+  tab.set_reduced_motion(true)
+  tab.visit(address)
   tab.set_frame_rate(4)
   tab.click("Set your first throat")
   tab
@@ -45,7 +50,7 @@ fn stroke(tab: BrowserTab, device: Device, start: Point, offsets: [Point]) {
 test "a swipe up the picture scrolls the page, and Black then marks for the same pose" {
   set_time_limit(2m)
   (width, height) = each((390, 664), (320, 568))
-  tab = open_bee_on_phone((width, height))
+  tab = open_on_phone((width, height))
   click_flower(tab, 2)
   press_all(tab, "r r")
   for drift in [0.0, 30.0, -30.0] {
@@ -65,7 +70,7 @@ test "a swipe up the picture scrolls the page, and Black then marks for the same
 
 test "two fingers that spread on the throat turn nothing, and one that's dragged sideways does" {
   set_time_limit(2m)
-  tab = open_bee_on_phone((390, 664))
+  tab = open_on_phone((390, 664))
   tab.finger_down(css("canvas"), 120.0, 320.0)
   tab.finger_down(css("canvas"), 270.0, 320.0, finger: 2)
   tab.finger_move(css("canvas"), 340.0, 320.0, finger: 2)
@@ -92,4 +97,124 @@ test "a click that slips 9 pixels picks its feather, and a drag straight down do
 
   stroke(tab, :mouse, start, [Point { y: 40.0 }])
   expect spoken(tab) == "Line 4, feather 6: not set" and shows_pose(tab, 3)
+}
+
+// The tests below draw their gestures at random, on a throat whose feathers are close together.
+const draws = 14
+
+fn open_fiery() -> BrowserTab { open_on_phone((390, 664), "/?bird=fiery&no=7") }
+
+// A point near the middle of one of the fourth line's feathers, which are numbered from 1.
+fn draw_start(edit rng: random.Rng, tab: BrowserTab, number: Int) -> Point {
+  layout = layout_of(:fiery)
+  aim = draw_step(edit rng, 0.0, layout.pitch * 0.35)
+  on_canvas(tab, layout.feathers[14 + number] + aim)
+}
+
+// A step whose length is in this range, and whose angle is within `spread` of `heading`.
+fn draw_step(
+  edit rng: random.Rng,
+  least: F64,
+  most: F64,
+  heading: F64 = 0.0,
+  spread: F64 = pi,
+) -> Point {
+  angle = heading + mix(-spread, spread, rng.float())
+
+  // Short steps are the likelier to be misjudged.
+  Point { x: angle.cos(), y: angle.sin() } * mix(least, most, rng.float().powi(3))
+}
+
+const nearly_diagonal = tau / 8.0 - 0.03
+
+fn has_never_turned(tab: BrowserTab) -> Bool {
+  shows_pose(tab, 3) and tab.count(css("[aria-label='Not read yet']")) == 12
+}
+
+fn has_picked_nothing(tab: BrowserTab) -> Bool {
+  spoken(tab) == "Line 1, feather 1: not set" and tally(tab) == ""
+}
+
+test "any press that stays within 10 pixels picks what was pressed, and turns nothing" {
+  set_time_limit(2m)
+  device = each(Device.all)
+  tab = open_fiery()
+  var rng = random.new(1)
+  for draw in 0..draws {
+    number = draw % 7 + 1
+    start = draw_start(edit rng, tab, number)
+    stroke(tab, device, start, [draw_step(edit rng, 0.0, 9.9), draw_step(edit rng, 9.0, 9.9)])
+    expect spoken(tab) == "Line 4, feather {number}: not set" and has_never_turned(tab)
+  }
+}
+
+test "any stroke that goes more up or down turns and picks nothing, even if it comes back" {
+  set_time_limit(2m)
+  device = each(Device.all)
+  tab = open_fiery()
+  var rng = random.new(2)
+  for draw in 0..draws {
+    start = draw_start(edit rng, tab, draw % 7 + 1)
+    heading = if rng.below(2) == 0 { pi / 2.0 } else { -pi / 2.0 }
+    away = draw_step(edit rng, 10.1, 150.0, heading: heading, spread: nearly_diagonal)
+    stroke(tab, device, start, if draw % 2 == 0 { [away] } else { [away, Point {}] })
+    expect has_never_turned(tab) and has_picked_nothing(tab)
+    tab.scroll_by(css("aside"), 0.0, -1000.0)
+  }
+}
+
+test "any drag that sets off sideways leads the head until it's let go, and never scrolls" {
+  set_time_limit(2m)
+  device = each(Device.all)
+  tab = open_fiery()
+  var rng = random.new(3)
+  for draw in 0..draws {
+    start = draw_start(edit rng, tab, draw % 3 + 3)
+    heading = if rng.below(2) == 0 { 0.0 } else { pi }
+    away = draw_step(edit rng, 10.1, 100.0, heading: heading, spread: nearly_diagonal)
+
+    // It goes straight up from there, and ends on a flower.
+    pose = all_poses[draw % 5]
+    end = on_canvas(tab, flower_at(pose)) - start
+    stroke(tab, device, start, [away, away + Point { y: -120.0 }, end])
+    expect shows_pose(tab, pose) and has_picked_nothing(tab) and not is_scrolled(tab)
+  }
+}
+
+test "any gesture of two fingers turns and picks nothing, even if one is off the picture" {
+  set_time_limit(2m)
+  other_target = css(each("canvas", ".progress"))
+  tab = open_fiery()
+  var rng = random.new(4)
+  for draw in 0..draws {
+    start = draw_start(edit rng, tab, draw % 7 + 1)
+    other_start = Point { x: mix(60.0, 300.0, rng.float()), y: 8.0 }
+
+    // Either finger may be the first to land, to move or to lift.
+    fingers = [(css("canvas"), start), (other_target, other_start)]
+    for place in draw_order(edit rng) {
+      (target, at) = fingers[place]
+      tab.finger_down(target, at.x, at.y, finger: place + 1)
+    }
+
+    for place in draw_order(edit rng) {
+      (target, at) = fingers[place]
+      to = at
+        + draw_step(edit rng, 0.0, 50.0, spread: 0.5) * (if draw % 2 == 0 { 1.0 } else { -1.0 })
+      tab.finger_move(target, to.x, to.y, finger: place + 1)
+    }
+
+    // The finger that's left goes on alone.
+    [lifted, left] = draw_order(edit rng)
+    tab.finger_up(finger: lifted + 1)
+    (target, at) = fingers[left]
+    if draw % 3 == 0 { tab.finger_move(target, 195.0, at.y, finger: left + 1) }
+    tab.finger_up(finger: left + 1)
+    expect has_never_turned(tab) and has_picked_nothing(tab)
+    tab.scroll_by(css("aside"), 0.0, -1000.0)
+  }
+}
+
+fn draw_order(edit rng: random.Rng) -> [Int; 2] {
+  if rng.below(2) == 0 { [0, 1] } else { [1, 0] }
 }

@@ -5,7 +5,7 @@ the head is turned its way. You're told how many feathers flash along each curve
 out every tilt. The finished throat shimmers as it follows your pointer.
 
     stet run --watch    # serves it at http://127.0.0.1:8080
-    stet test           # needs Node 22.15 or later, and Chromium. Add --scripts for the crash test
+    stet test           # needs Node 22.15 or later, and Chromium. Add --scripts for those in test/
     stet release        # writes the site to site/dist
 
 It's written in Stet, whose pages are experimental. It has been tried only in Chromium.
@@ -39,6 +39,17 @@ dismissed, or a tilt or a note is changed.
 "Start this one over" asks first, and says how many feathers are set. Keeping the work changes nothing,
 and starting over is one step for Undo. If another tab changes that bird's feathers meanwhile, the
 question closes and nothing is erased.
+
+## Clicks, drags and scrolling
+
+In play, a press that stays within 10 pixels of where it began is a click on what was there. A drag turns
+the head once it's 10 pixels or more from there, and further sideways than up or down. From then until it's
+let go, the head follows it wherever it goes, and the page doesn't scroll. Any other stroke turns and picks
+nothing, so the page can be scrolled over the picture. A pen counts as a finger.
+
+A second finger, anywhere on the page, makes a pinch. Nothing is then turned or picked until every finger
+has lifted, though a turn that the first had already made stays. A finished bird and the welcome follow any
+pointer, pressed or not.
 
 ## Marking what flashes
 
@@ -219,6 +230,8 @@ search for a hint, nothing is proved never to hang or stop with an error.
 - What the question of starting over says, that it closes when another tab changes the feathers, and that
   a yes erases only the work that was shown.
 - What choosing a tilt or a note does to a feather, and Undo.
+- That scrolling, pinching and clicking never turn the head in play, and that a sideways drag does. The
+  gestures are drawn at random, with touch emulated, and test/pinch.mjs sees that a pinch still zooms.
 - What picks a row and what drops it, the 22 pixels, and that a row's marks are one move that tabs share.
 - That the switch changes no tilt or note, leaves Undo, Redo and the picked row alone and puts a hint away,
   that it's saved and shared between tabs, and that it can be turned by touch and by keys. No real screen
@@ -239,15 +252,16 @@ The bird itself was checked by eye, and so were the swatches, whose hues are als
 | In site/src | What it has |
 |-|-|
 | rules/ | The puzzle, the setter and the hints, with no vars or views. Start at clues.stet and puzzle.stet. shape.stet and progress.stet are only for the proofs |
-| scene/ | What the picture shows, where, and how it moves, as plain values |
+| scene/ | What the picture shows, where, how it moves and what a press on it is, as plain values |
 | paint/ | The drawing on the canvas |
 | game.stet, journal.stet | The state of play, and what's saved |
 | app.stet and the rest | The views |
 
-test/ has the crash test, which drives the built site in a Chromium of its own.
+test/ has the scripts that drive the built site in a Chromium of their own.
 
 Saved work and links name a bird by its number, so a change to the setter would give them a different
 puzzle. rules/pinned.tests is there to notice that.
 
-The page uses Stet's look, icons, dialog, toasts, shortcuts, data_table, gestures and undo. It leaves out
+The page uses Stet's look, icons, dialog, toasts, shortcuts, data_table and undo. It leaves out
 tooltips, since every button but the help's has words on it, and menus, since the list of birds needs a dialog's room.
+It leaves out gestures too, whose slack for a click can't be set to 10 pixels, and whose drags may go any way.

@@ -3,14 +3,7 @@
 import assert from "node:assert/strict";
 import { test } from "node:test";
 import { setTimeout as sleep } from "node:timers/promises";
-import { Browser } from "./support/chromium.mjs";
-
-async function startBrowser(context) {
-  const browser = new Browser();
-  await browser.start();
-  context.after(() => browser.kill());
-  return browser;
-}
+import { startBrowser } from "./support/chromium.mjs";
 
 async function crash(browser, delay = 1000) {
   await sleep(delay);

@@ -99,6 +99,18 @@ test "a click that slips 9 pixels picks its feather, and a drag straight down do
   expect spoken(tab) == "Line 4, feather 6: not set" and shows_pose(tab, 3)
 }
 
+test "the welcome follows a finger, which can still scroll the page" {
+  tab = open_blank_tab()
+  tab.add_touch_screen()
+  tab.resize(390, 664)
+  tab.set_reduced_motion(true)
+  tab.visit("/")
+  stroke(tab, :finger, Point { x: 40.0, y: 280.0 }, [])
+  expect shows_pose(tab, 1)
+  stroke(tab, :finger, Point { x: 350.0, y: 280.0 }, [Point { y: -150.0 }])
+  expect shows_pose(tab, 5) and is_scrolled(tab)
+}
+
 // The tests below draw their gestures at random, on a throat whose feathers are close together.
 const draws = 14
 

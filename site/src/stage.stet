@@ -1,6 +1,5 @@
 // The canvas, which keeps its picture up to date and answers the pointer.
 import browser
-import extra/gestures
 import ./game
 import ./paint/body { Coat }
 import ./paint/picture { draw_picture }
@@ -8,6 +7,7 @@ import ./scene/camera { Camera }
 import ./scene/layout { Target, pose_facing }
 import ./scene/motion { Motion }
 import ./scene/point { Point }
+import ./scene/press { Press }
 import ./scene/scene { Scene }
 
 // All that one drawing of the picture depends on.
@@ -16,7 +16,8 @@ data Frame { scene: Scene, motion: Motion, size: Point, pixel_ratio: F64 }
 // A tap that hits nothing picks a count within this many of the page's pixels.
 const count_reach = 22.0
 
-var pointers = gestures.Pointers.new()
+// The press of the mouse or of a lone finger, for as long as it's down.
+var press: Press? = none
 var is_over_target = false
 
 pub view Stage() {
@@ -24,11 +25,14 @@ pub view Stage() {
     role="img"
     aria-label="A hummingbird in pose {game.pose}"
     class.pointing={@is_over_target and not game.scene.is_on_show}
-    on.mount={await animate(element)}
-    on.pointerdown={@pointers.press(event)}
+    on.mount={
+      watch_fingers(element)
+      await animate(element)
+    }
+    on.pointerdown={put_down(event)}
     on.pointermove={move_pointer(event)}
-    on.pointerup={if @pointers.lift(event) { tap(event) }}
-    on.pointercancel={@pointers.cancel(event)}
+    on.pointerup={lift(event)}
+    on.pointercancel={@press = none}
     on.contextmenu={forget_press(event)}
   ></canvas>
   if game.scene.is_on_show {
@@ -43,30 +47,58 @@ fn camera_of(event: PointerEvent) -> Camera {
   Camera.fitting(Point { x: event.width, y: event.height }, retreat)
 }
 
-fn point_of(event: PointerEvent) -> Point {
-  camera_of(event).to_scene(Point { x: event.x, y: event.y })
+fn place_of(event: PointerEvent) -> Point { Point { x: event.x, y: event.y } }
+
+fn target_at(place: Point, camera: Camera) -> Target? {
+  game.scene.layout.target_near(camera.to_scene(place), count_reach / camera.scale)
 }
 
-fn target_of(event: PointerEvent) -> Target? {
-  game.scene.layout.target_near(point_of(event), count_reach / camera_of(event).scale)
+fn face(event: PointerEvent) {
+  game.turn_to(pose_facing(camera_of(event).to_scene(place_of(event)).x))
+}
+
+fn watch_fingers(canvas: HTMLCanvasElement) {
+  // A second finger makes a pinch, even if it lands off the picture.
+  document.on_pointerdown(event => if not event.is_primary { @press = none })
+
+  // The browser makes up its mind later than a press does, and could scroll with a drag that bends.
+  canvas.on_touchmove(
+    event => if @press?.kind == :drag and not game.scene.is_on_show { event.prevent_default() },
+    passive: false,
+  )
+}
+
+fn put_down(event: PointerEvent) {
+  is_first = browser.event_of(event.handle)?.as<browser.PointerEvent>()?.is_primary == true
+  @press = if is_first { Press { pointer: event.id, start: place_of(event) } } else { none }
+}
+
+// Brings this pointer's press up to date, if it has one.
+fn follow(event: PointerEvent) -> Press? {
+  edit held = try @press
+  if held.pointer != event.id { return none }
+  held.move_to(place_of(event))
+  held
 }
 
 // A bird on show always follows the pointer. In play it follows only a drag, so that the counts
-// hold still while the player reaches for a feather.
+// hold still while the player reaches for a feather or scrolls the page.
 fn move_pointer(event: PointerEvent) {
-  is_dragging = @pointers.move(event) is not none
-  if is_dragging or game.scene.is_on_show { game.turn_to(pose_facing(point_of(event).x)) }
-  @is_over_target = target_of(event) is not none
+  if follow(event)?.kind == :drag or game.scene.is_on_show { face(event) }
+  @is_over_target = target_at(place_of(event), camera_of(event)) is not none
 }
 
 // The browser's menu takes the release of a mouse's button. A finger's long press opens none here.
 fn forget_press(event: PointerEvent) {
-  if not event.touch { @pointers = gestures.Pointers.new() }
+  if not event.touch { @press = none }
 }
 
-fn tap(event: PointerEvent) {
-  if game.scene.is_on_show { return game.turn_to(pose_facing(point_of(event).x)) }
-  target = target_of(event) else return
+fn lift(event: PointerEvent) {
+  ended = follow(event) else return
+  @press = none
+  if ended.kind != :click { return }
+  if game.scene.is_on_show { return face(event) }
+  target = target_at(ended.start, camera_of(event)) else return
   match target {
     :flower(pose) => game.turn_to(pose)
     :feather(feather) => game.select(feather)

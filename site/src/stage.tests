@@ -66,7 +66,7 @@ test "however a drag ends, the head stops following, and the next click works" {
   for place, ending in Ending.all {
     point_to(tab, layout_of(:bee).feathers[3])
     tab.pointer_down()
-    point_to(tab, flower_at(5))
+    point_to(tab, Point { x: 250.0, y: 640.0 })
     match ending {
       :release => tab.pointer_up()
       :release_outside => {

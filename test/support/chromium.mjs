@@ -35,8 +35,16 @@ process.on("exit", () => {
   fs.rmSync(profiles, { recursive: true, maxRetries: 5 });
 });
 
+// A fresh browser, which lasts as long as this test.
+export async function startBrowser(context) {
+  const browser = new Browser();
+  await browser.start();
+  context.after(() => browser.kill());
+  return browser;
+}
+
 // A browser with one tab. What it has put on disk is there when it next starts.
-export class Browser {
+class Browser {
   #profile = fs.mkdtempSync(path.join(profiles, "profile-"));
   #replies = [];
   #child;
@@ -63,11 +71,11 @@ export class Browser {
     });
 
     this.#session = undefined;
-    const { targetId } = await this.#send("Target.createTarget", { url: "about:blank" });
-    this.#session = (await this.#send("Target.attachToTarget", { targetId, flatten: true })).sessionId;
+    const { targetId } = await this.send("Target.createTarget", { url: "about:blank" });
+    this.#session = (await this.send("Target.attachToTarget", { targetId, flatten: true })).sessionId;
   }
 
-  #send(method, params) {
+  send(method, params) {
     return new Promise((resolve) => {
       const id = this.#replies.push(resolve) - 1;
       this.#child.stdio[3].write(JSON.stringify({ id, method, params, sessionId: this.#session }) + "\0");
@@ -86,15 +94,15 @@ export class Browser {
   }
 
   quit() {
-    return this.#end(() => this.#send("Browser.close"));
+    return this.#end(() => this.send("Browser.close"));
   }
 
   async evaluate(expression) {
-    return (await this.#send("Runtime.evaluate", { expression, returnByValue: true }))?.result.value;
+    return (await this.send("Runtime.evaluate", { expression, returnByValue: true }))?.result.value;
   }
 
   visit(address) {
-    return this.#send("Page.navigate", { url: `http://127.0.0.1:${server.address().port}${address}` });
+    return this.send("Page.navigate", { url: `http://127.0.0.1:${server.address().port}${address}` });
   }
 
   // Waits for the page to show all of these words, and gives all that it shows.
@@ -114,7 +122,7 @@ export class Browser {
 
   async press(keys) {
     for (const key of keys.split(" ")) {
-      for (const type of ["keyDown", "keyUp"]) await this.#send("Input.dispatchKeyEvent", { type, key });
+      for (const type of ["keyDown", "keyUp"]) await this.send("Input.dispatchKeyEvent", { type, key });
     }
   }
 }

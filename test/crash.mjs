@@ -41,6 +41,35 @@ test("the zeros are still hidden after a crash", async (context) => {
   await browser.shows("1 of 7 feathers set");
 });
 
+test("after a crash, a tab that opens in the background shows the last bird whole", async (context) => {
+  const browser = await startBrowser(context);
+  await browser.visit("/");
+  await browser.click("Set your first throat");
+  await browser.press("4");
+
+  // The bee is then on disk in the place that's read first, and the ruby isn't.
+  await sleep(7000);
+  await browser.click("hummingbird");
+  await browser.click("Ruby-throated");
+  await browser.press("3 e");
+  await browser.shows("tilt 3", "In pose 4");
+  const turned = await browser.stillPicture();
+  await browser.press("q");
+  const before = await browser.stillPicture();
+  await crash(browser);
+
+  await browser.openTab({ background: true });
+  await browser.visit("/");
+  await sleep(2000);
+  assert.equal(await browser.evaluate("document.visibilityState"), "hidden");
+  await browser.send("Page.bringToFront");
+  const after = await browser.stillPicture();
+  assert.doesNotMatch(await browser.shows("Ruby-throated", "tilt 3"), /went wrong/);
+  assert.ok(after === before, "the picture is as it was");
+  await browser.press("e");
+  assert.ok((await browser.stillPicture()) === turned, "the head turns in the picture");
+});
+
 // Leaves text on disk where earlier versions of the page kept their work.
 async function saveAsBefore(browser, text) {
   await browser.visit("/licenses.txt");

@@ -43,7 +43,7 @@ export async function startBrowser(context) {
   return browser;
 }
 
-// A browser with one tab. What it has put on disk is there when it next starts.
+// A browser that's driven a tab at a time. What it has put on disk is there when it next starts.
 class Browser {
   #profile = fs.mkdtempSync(path.join(profiles, "profile-"));
   #replies = [];
@@ -70,8 +70,13 @@ class Browser {
       }
     });
 
+    await this.openTab();
+  }
+
+  // The steps that follow are taken in the new tab.
+  async openTab({ background = false } = {}) {
     this.#session = undefined;
-    const { targetId } = await this.send("Target.createTarget", { url: "about:blank" });
+    const { targetId } = await this.send("Target.createTarget", { url: "about:blank", background });
     this.#session = (await this.send("Target.attachToTarget", { targetId, flatten: true })).sessionId;
   }
 
@@ -111,6 +116,21 @@ class Browser {
       const text = (await this.evaluate("document.body.innerText")) ?? "";
       if (wanted.every((words) => text.includes(words))) return text;
       if (Date.now() > deadline) throw new Error(`Expected ${wanted.join(", ")} in:\n${text}`);
+    }
+  }
+
+  // The canvas as it's seen. Reading its own pixels could take it off the graphics process.
+  async picture() {
+    const clip = await this.evaluate(`document.querySelector("canvas").getBoundingClientRect().toJSON()`);
+    return (await this.send("Page.captureScreenshot", { clip: { ...clip, scale: 1 } })).data;
+  }
+
+  // Waits until the picture is still, and gives it.
+  async stillPicture() {
+    for (let earlier; ; await sleep(500)) {
+      const picture = await this.picture();
+      if (picture === earlier) return picture;
+      earlier = picture;
     }
   }
 

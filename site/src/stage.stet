@@ -11,7 +11,8 @@ import ./scene/press { Press }
 import ./scene/scene { Scene }
 
 // All that one drawing of the picture depends on.
-data Frame { scene: Scene, motion: Motion, size: Point, pixel_ratio: F64 }
+type Frame { scene: Scene, motion: Motion, size: Point, pixel_ratio: F64 }
+  claim @motion.vanes.size == @scene.sheet.marks.size
 
 // A tap that hits nothing picks a count within this many of the page's pixels.
 const count_reach = 22.0
@@ -136,6 +137,8 @@ fn animate(canvas: HTMLCanvasElement) {
 }
 
 fn draw_frame(canvas: HTMLCanvasElement, coat: Coat, frame: Frame) {
+  proved require coat.species == frame.scene.species
+
   width = (frame.size.x * frame.pixel_ratio).round().to_int_clamped(1)
   height = (frame.size.y * frame.pixel_ratio).round().to_int_clamped(1)
   if canvas.width != width { canvas.width = width }

@@ -13,6 +13,10 @@ import ./throat { draw_throat }
 import ./wings { draw_tail, draw_wings }
 
 pub fn draw_picture(pen: Pen, size: Point, coat: Coat, scene: Scene, motion: Motion) {
+  // The coat and the motion last from frame to frame, while the bird may change at any time.
+  proved require coat.species == scene.species
+  proved require motion.vanes.size == scene.sheet.marks.size
+
   draw_dusk(pen, size)
   camera = Camera.fitting(size, motion.show)
   placed(pen, camera.origin, scale: camera.scale, () => {

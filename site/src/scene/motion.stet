@@ -51,6 +51,8 @@ table sheen_of(look: Look) -> F64 {
 }
 
 pub fn Motion.advance(edit self, scene: Scene, seconds: F64) {
+  claim @vanes.size == scene.sheet.marks.size
+
   goal = Motion.at_rest(scene)
   if @vanes.size != goal.vanes.size { @vanes = goal.vanes }
   @turn = approach(@turn, goal.turn, seconds * 13.0)

@@ -123,6 +123,10 @@ bird's feathers. A tab that has missed such a change ignores a press that would 
 instead. All birds are in one saved text, so if two tabs save within a few milliseconds, one change may
 be lost.
 
+## The picture
+
+Whenever the page can be seen and drawn, it shows the open bird whole, whatever happened while it couldn't.
+
 ## The rules
 
 1. A feather flashes when the pose matches its tilt or is one step away, and is otherwise black.
@@ -145,7 +149,7 @@ The brief leaves some things open, and these are the choices made here:
 
 ## What's proved
 
-`stet prove` proves these for every input. All but the last are about what the game works out. That the
+`stet prove` proves these for every input. Most are about what the game works out. That the
 page works from the right bird, pose and feathers, and shows the results, is only tested. Apart from the
 search for a hint, nothing is proved never to hang or stop with an error.
 
@@ -156,6 +160,8 @@ search for a hint, nothing is proved never to hang or stop with an error.
   direction. A feather touches just those that are next to it along its rows.
 - At rest, a set feather is fully lit if it flashes, and otherwise black. An unset one glints if all of
   its options flash, and is dimmed if none does. That the fading comes to rest is only tested.
+- A picture is never begun with another species' body, or with the fading of more or fewer feathers than
+  the bird has.
 
 **The puzzle**
 
@@ -227,6 +233,7 @@ search for a hint, nothing is proved never to hang or stop with an error.
 - That an earlier version's save is carried over, and never brings back work that has since changed.
 - That work outlasts a crash. test/crash.mjs kills a real Chromium, a second or more after the last
   move. A power cut hasn't been tried, and nor has a real phone.
+- That a tab shows the open bird whole after it was hidden, or opened in the background after a crash.
 - What the question of starting over says, that it closes when another tab changes the feathers, and that
   a yes erases only the work that was shown.
 - What choosing a tilt or a note does to a feather, and Undo.

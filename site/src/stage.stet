@@ -111,28 +111,22 @@ fn animate(canvas: HTMLCanvasElement) {
   var motion = Motion.at_rest(game.scene)
   var coat = Coat.of(game.scene.species)
   var drawn: Frame? = none
-  var last_time = await Window.next_frame()
+  var last_time: F64? = none
   loop {
-    if coat.species != game.scene.species { coat = Coat.of(game.scene.species) }
-    size = Point { x: F64(canvas.client_width), y: F64(canvas.client_height) }
-    frame = Frame {
-      scene: game.scene,
-      motion,
-      size,
-      pixel_ratio: min(window.device_pixel_ratio, 2.0),
-    }
-
-    if drawn != frame { draw_frame(canvas, coat, frame) }
-    drawn = frame
-
+    // A hidden tab waits here, and may have another bird by the time that it's seen.
     now = await Window.next_frame()
-    if Window.matches_media("(prefers-reduced-motion: reduce)") {
-      motion = Motion.at_rest(game.scene)
+    scene = game.scene
+    if coat.species != scene.species { coat = Coat.of(scene.species) }
+    if last_time is some(then) and not Window.matches_media("(prefers-reduced-motion: reduce)") {
+      motion.advance(scene, (now - then) / 1000.0)
     } else {
-      motion.advance(game.scene, (now - last_time) / 1000.0)
+      motion = Motion.at_rest(scene)
     }
 
-    last_time = now
+    size = Point { x: F64(canvas.client_width), y: F64(canvas.client_height) }
+    frame = Frame { scene, motion, size, pixel_ratio: min(window.device_pixel_ratio, 2.0) }
+    if drawn != frame { draw_frame(canvas, coat, frame) }
+    (drawn, last_time) = (frame, now)
   }
 }
 

@@ -36,8 +36,8 @@ process.on("exit", () => {
 });
 
 // A fresh browser, which lasts as long as this test.
-export async function startBrowser(context) {
-  const browser = new Browser();
+export async function startBrowser(context, flags = []) {
+  const browser = new Browser(flags);
   await browser.start();
   context.after(() => browser.kill());
   return browser;
@@ -49,9 +49,14 @@ class Browser {
   #replies = [];
   #child;
   #session;
+  #flags;
+
+  constructor(flags) {
+    this.#flags = flags;
+  }
 
   async start() {
-    const flags = ["--headless", "--remote-debugging-pipe", `--user-data-dir=${this.#profile}`];
+    const flags = ["--headless", "--remote-debugging-pipe", `--user-data-dir=${this.#profile}`, ...this.#flags];
 
     // A bird that keeps still is drawn only once. Chromium's sandbox won't run as root.
     flags.push("--force-prefers-reduced-motion", ...(process.getuid() === 0 ? ["--no-sandbox"] : []));

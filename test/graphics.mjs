@@ -22,15 +22,34 @@ async function openBird(context, address) {
 }
 
 // Returns two seconds after the browser has given the canvas back.
-async function restartGraphics(browser) {
+async function restartGraphics(browser, meanwhile = async () => {}) {
   await browser.evaluate(`window.isRestored = false;
     document.querySelector("canvas").oncontextrestored = () => { isRestored = true }`);
   await browser.send("Browser.crashGpuProcess");
+  await meanwhile();
   for (const deadline = Date.now() + 30_000; !(await browser.evaluate("isRestored")); await sleep(50)) {
     assert.ok(Date.now() < deadline, "the browser takes the canvas and gives it back");
   }
 
   await sleep(2000);
+}
+
+async function greatestDifference(pictures) {
+  const [first, second] = await Promise.all(pictures.map(async (png) => {
+    const image = await createImageBitmap(new Blob([Uint8Array.from(atob(png), (byte) => byte.charCodeAt(0))]));
+    const pen = new OffscreenCanvas(image.width, image.height).getContext("2d", { willReadFrequently: true });
+    pen.drawImage(image, 0, 0);
+    return pen.getImageData(0, 0, image.width, image.height).data;
+  }));
+
+  return first.reduce((most, level, place) => Math.max(most, Math.abs(level - second[place])), 0);
+}
+
+// The graphics process may shade the wings' edges a level or two differently, out of 255, from one
+// drawing of a picture to the next.
+async function assertSame(browser, ...pictures) {
+  const difference = await browser.evaluate(`(${greatestDifference})(${JSON.stringify(pictures)})`);
+  assert.ok(difference <= 4, `the pictures differ by up to ${difference} levels`);
 }
 
 test("the picture comes back by itself, with its marks, its row and Undo", async (context) => {
@@ -39,7 +58,7 @@ test("the picture comes back by itself, with its marks, its row and Undo", async
   const text = await browser.shows("tilt 4", "The across row is picked.");
   const before = await browser.stillPicture();
   await restartGraphics(browser);
-  assert.ok((await browser.picture()) === before, "the picture is as it was");
+  await assertSame(browser, before, await browser.picture());
   assert.equal(await browser.shows(), text);
   await browser.click("Undo");
   await browser.shows("Line 1, feather 1: not set");
@@ -51,5 +70,34 @@ test("a finished bird comes back whole", async (context) => {
   await browser.shows("Every feather is in its place");
   const before = await browser.stillPicture();
   await restartGraphics(browser);
-  assert.ok((await browser.picture()) === before, "the picture is as it was");
+  await assertSame(browser, before, await browser.picture());
 });
+
+const events = {
+  "the player goes on": (browser) => browser.press("e 2 q"),
+  "the player chooses another bird": async (browser) => {
+    await browser.click("hummingbird");
+    await browser.click("Anna’s");
+  },
+  "the tab is hidden": async (browser) => {
+    const { targetId } = await browser.send("Target.createTarget", { url: "about:blank" });
+    await sleep(3000);
+    assert.equal(await browser.evaluate("document.visibilityState"), "hidden");
+    await browser.send("Target.closeTarget", { targetId });
+    await browser.send("Page.bringToFront");
+  },
+};
+
+for (const [event, meanwhile] of Object.entries(events)) {
+  test(`if ${event} while the graphics restart, the picture is what a reload draws`, async (context) => {
+    const browser = await openBird(context, "/?bird=ruby&no=3");
+    await browser.stillPicture();
+    await restartGraphics(browser, () => meanwhile(browser));
+    const picture = await browser.picture();
+    assert.doesNotMatch(await browser.shows(), /went wrong/);
+    await browser.send("Page.reload");
+    await sleep(1000);
+    await browser.shows("Line 1, feather 1");
+    await assertSame(browser, picture, await browser.stillPicture());
+  });
+}

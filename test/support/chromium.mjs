@@ -108,7 +108,7 @@ class Browser {
   }
 
   async evaluate(expression) {
-    return (await this.send("Runtime.evaluate", { expression, returnByValue: true }))?.result.value;
+    return (await this.send("Runtime.evaluate", { expression, returnByValue: true, awaitPromise: true }))?.result.value;
   }
 
   visit(address) {

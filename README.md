@@ -126,6 +126,8 @@ be lost.
 ## The picture
 
 Whenever the page can be seen and drawn, it shows the open bird whole, whatever happened while it couldn't.
+If the browser's graphics restart, the picture comes back by itself as soon as the browser can draw again,
+and play is just as it was.
 
 ## The rules
 
@@ -160,8 +162,7 @@ search for a hint, nothing is proved never to hang or stop with an error.
   direction. A feather touches just those that are next to it along its rows.
 - At rest, a set feather is fully lit if it flashes, and otherwise black. An unset one glints if all of
   its options flash, and is dimmed if none does. That the fading comes to rest is only tested.
-- A picture is never begun with another species' body, or with the fading of more or fewer feathers than
-  the bird has.
+- Each frame has the fading of just as many feathers as the bird that it draws.
 
 **The puzzle**
 
@@ -234,6 +235,8 @@ search for a hint, nothing is proved never to hang or stop with an error.
 - That work outlasts a crash. test/crash.mjs kills a real Chromium, a second or more after the last
   move. A power cut hasn't been tried, and nor has a real phone.
 - That a tab shows the open bird whole after it was hidden, or opened in the background after a crash.
+- That the picture is back within two seconds of a restart of the graphics. test/graphics.mjs restarts a
+  real Chromium's, which are drawn in software. A real graphics card hasn't been tried.
 - What the question of starting over says, that it closes when another tab changes the feathers, and that
   a yes erases only the work that was shown.
 - What choosing a tilt or a note does to a feather, and Undo.

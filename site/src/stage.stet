@@ -21,6 +21,9 @@ const count_reach = 22.0
 var press: Press? = none
 var is_over_target = false
 
+// Whether the browser has wiped one of the canvases since the last frame.
+var is_wiped = false
+
 pub view Stage() {
   <canvas
     role="img"
@@ -109,14 +112,21 @@ fn lift(event: PointerEvent) {
 
 fn animate(canvas: HTMLCanvasElement) {
   var motion = Motion.at_rest(game.scene)
-  var coat = Coat.of(game.scene.species)
+  var coat = Coat()
   var drawn: Frame? = none
   var last_time: F64? = none
+
+  // When the browser's graphics restart, each canvas comes back blank, and in its own time.
+  for surface in [canvas, coat.trunk, coat.velvet] {
+    surface.on_contextrestored(_ => @is_wiped = true)
+  }
+
   loop {
     // A hidden tab waits here, and may have another bird by the time that it's seen.
     now = await Window.next_frame()
     scene = game.scene
-    if coat.species != scene.species { coat = Coat.of(scene.species) }
+    if @is_wiped { (coat.species, drawn, @is_wiped) = (none, none, false) }
+    if coat.species != scene.species { coat.paint(scene.species) }
     if last_time is some(then) and not Window.matches_media("(prefers-reduced-motion: reduce)") {
       motion.advance(scene, (now - then) / 1000.0)
     } else {

@@ -69,27 +69,27 @@ fn draw_velvet(pen: Pen, plumage: Plumage) {
   }
 }
 
-// The trunk and the bib have too many scales to draw in every frame, so they're drawn once.
-pub data Coat { species: Species, trunk: HTMLCanvasElement, velvet: HTMLCanvasElement }
+// The trunk and the bib have too many scales to draw in every frame, so they're kept on canvases of
+// their own. `species` is whose they show, and is none while they need painting.
+pub data Coat { species: Species? = none, trunk: HTMLCanvasElement, velvet: HTMLCanvasElement }
 
-pub fn Coat.of(species: Species) -> Coat {
-  plumage = plumage_of(species)
-  Coat {
-    species,
-    trunk: sprite(pen => draw_trunk(pen, plumage)),
-    velvet: sprite(pen => draw_velvet(pen, plumage)),
-  }
+pub fn Coat.new() -> Coat {
+  Coat { trunk: document.create_element("canvas"), velvet: document.create_element("canvas") }
 }
 
-fn sprite(draw: fn(Pen)) -> HTMLCanvasElement {
-  canvas = document.create_element("canvas")
+pub fn Coat.paint(edit self, species: Species) {
+  plumage = plumage_of(species)
+  paint_sprite(@trunk, pen => draw_trunk(pen, plumage))
+  paint_sprite(@velvet, pen => draw_velvet(pen, plumage))
+  @species = species
+}
+
+// Setting the size also wipes the canvas.
+fn paint_sprite(canvas: HTMLCanvasElement, draw: fn(Pen)) {
   canvas.width = coat_size.x * 2.0
   canvas.height = coat_size.y * 2.0
-  if canvas.get_context("2d") is some(pen) {
-    placed(pen, coat_corner * -2.0, scale: 2.0, () => draw(pen))
-  }
-
-  canvas
+  pen = canvas.get_context("2d") else return
+  placed(pen, coat_corner * -2.0, scale: 2.0, () => draw(pen))
 }
 
 pub fn draw_sprite(pen: Pen, image: HTMLCanvasElement) {

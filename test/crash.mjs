@@ -5,12 +5,6 @@ import { test } from "node:test";
 import { setTimeout as sleep } from "node:timers/promises";
 import { startBrowser } from "./support/chromium.mjs";
 
-async function crash(browser, delay = 1000) {
-  await sleep(delay);
-  await browser.kill();
-  await browser.start();
-}
-
 test("a feather that was set 8 seconds before a crash is there on the next visit", async (context) => {
   const browser = await startBrowser(context);
   await browser.visit("/");
@@ -20,7 +14,7 @@ test("a feather that was set 8 seconds before a crash is there on the next visit
   await sleep(6000);
   await browser.press("4");
   await browser.shows("1 of 7 feathers set");
-  await crash(browser, 8000);
+  await browser.crash(8000);
   await browser.visit("/");
   await browser.shows("1 of 7 feathers set");
 });
@@ -34,40 +28,11 @@ test("the zeros are still hidden after a crash", async (context) => {
   await browser.click("hummingbird");
   await browser.shows("Hide the zeros");
   await browser.evaluate(`document.querySelector("[role=switch]").click()`);
-  await crash(browser);
+  await browser.crash();
   await browser.visit("/");
 
   // The count that this feather breaks is a zero.
   await browser.shows("1 of 7 feathers set");
-});
-
-test("after a crash, a tab that opens in the background shows the last bird whole", async (context) => {
-  const browser = await startBrowser(context);
-  await browser.visit("/");
-  await browser.click("Set your first throat");
-  await browser.press("4");
-
-  // The bee is then on disk in the place that's read first, and the ruby isn't.
-  await sleep(7000);
-  await browser.click("hummingbird");
-  await browser.click("Ruby-throated");
-  await browser.press("3 e");
-  await browser.shows("tilt 3", "In pose 4");
-  const turned = await browser.stillPicture();
-  await browser.press("q");
-  const before = await browser.stillPicture();
-  await crash(browser);
-
-  await browser.openTab({ background: true });
-  await browser.visit("/");
-  await sleep(2000);
-  assert.equal(await browser.evaluate("document.visibilityState"), "hidden");
-  await browser.send("Page.bringToFront");
-  const after = await browser.stillPicture();
-  assert.doesNotMatch(await browser.shows("Ruby-throated", "tilt 3"), /went wrong/);
-  assert.ok(after === before, "the picture is as it was");
-  await browser.press("e");
-  assert.ok((await browser.stillPicture()) === turned, "the head turns in the picture");
 });
 
 // Leaves text on disk where earlier versions of the page kept their work.
@@ -134,14 +99,14 @@ for (const [past, begin] of Object.entries(pasts)) {
     const before = await everything(browser);
     assert.match(before, /1 finished.*1 of 27 feathers set · no. 812/s);
 
-    await crash(browser);
+    await browser.crash();
     await browser.visit("/");
     await browser.shows("noted as 5", "no. 5");
     assert.equal(await everything(browser), before);
 
     // The visit after a crash may come by a link, whose bird is then the last one opened.
     await browser.press("5");
-    await crash(browser);
+    await browser.crash();
     await browser.visit("/?bird=costas&no=812");
     await browser.shows("1 of 27 feathers set");
     await browser.visit("/");

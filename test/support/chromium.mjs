@@ -103,6 +103,12 @@ class Browser {
     return this.#end(() => process.kill(-this.#child.pid, "SIGKILL"));
   }
 
+  async crash(delay = 1000) {
+    await sleep(delay);
+    await this.kill();
+    await this.start();
+  }
+
   quit() {
     return this.#end(() => this.send("Browser.close"));
   }

@@ -222,3 +222,37 @@ test "the longest tally, and the longest heading in its place, push nothing off 
   expect phone.shows_throat_with(marking_parts + [".tally"])
   expect not phone.tab.overflows_horizontally(css("html"))
 }
+
+fn scroll_to_list(tab: BrowserTab) {
+  tab.scroll_by(css("aside"), 0.0, 2000.0)
+  tab.tap("Choose a bird")
+}
+
+fn Phone.shows_whole(self, selector: Str) -> Bool {
+  boxes = @tab.bounding_boxes(css(selector))
+  not boxes.is_empty() and boxes.all(box => 0.0 <= box.y and box.y + box.height <= F64(@height))
+}
+
+test "choosing a bird or starting over shows the title, the picture and the tilts" {
+  set_time_limit(2m)
+  phone = open_phone((320, 568), "/?bird=costas&no=812")
+  tab = phone.tab
+  tab.tap("Tilt 3")
+  ways: List<List<Text>> = [
+    ["Ruby-throated hummingbird"],
+    [css("dialog button", showing: "no. 812")],
+    ["Start this one over", "Start over"],
+  ]
+
+  for taps in ways {
+    scroll_to_list(tab)
+    for target in taps { tab.tap(target) }
+    wait(1s)
+    expect ["h1", "canvas", ".tilts button"].all(selector => phone.shows_whole(selector))
+  }
+
+  scroll_to_list(tab)
+  tab.tap("Close")
+  wait(1s)
+  expect not phone.shows_whole("canvas")
+}

@@ -3,7 +3,8 @@ import json
 import test_tabs { BoundingBox, BrowserTab, css, open_blank_tab, open_tab, wait }
 import ./journal { Entry, Journal }
 import ./player {
-  click_at, drawn_feathers, layout_of, on_canvas, set_feather, spoken, status, tally, visit_with,
+  click_at, drawn_feathers, first_answer, layout_of, on_canvas, set_feather, spoken, status, tally,
+  visit_with,
 }
 import ./rules/sheet { Sheet }
 import ./rules/species { Bird }
@@ -226,6 +227,9 @@ test "the longest tally, and the longest heading in its place, push nothing off 
 fn scroll_to_list(tab: BrowserTab) {
   tab.scroll_by(css("aside"), 0.0, 2000.0)
   tab.tap("Choose a bird")
+
+  // A tap in the instant that the list opens can go unheard.
+  wait(1s)
 }
 
 fn Phone.shows_whole(self, selector: Str) -> Bool {
@@ -255,4 +259,56 @@ test "choosing a bird or starting over shows the title, the picture and the tilt
   tab.tap("Close")
   wait(1s)
   expect not phone.shows_whole("canvas")
+}
+
+type Phase = playing | hinting | finished
+
+// The first bee is open, and a Costa's is under way too.
+fn come_to(tab: BrowserTab, phase: Phase) {
+  var sheet = Sheet.filled_with(first_answer)
+  if phase != :finished { sheet.marks[0].erase() }
+  bee = Entry { bird: Bird { species: :bee, number: 1 }, sheet, was_finished: phase == :finished }
+  var other = Journal {}.entry_for(Bird { species: :costas, number: 812 })
+  other.sheet.marks[0].toggle_tilt(3)
+  tab.store(:unsent, "feathers", json.encode(Journal { entries: [bee, other] }), is_heard: false)
+  tab.visit("/?bird=bee&no=1")
+  if phase == :hinting { tab.press("h") }
+}
+
+fn page_top(tab: BrowserTab) -> F64 {
+  wait(1s)
+  tab.bounding_box(css("main")).y
+}
+
+test "however the list is left, the page goes to its top just if a bird was chosen or started over" {
+  set_time_limit(3m)
+  phase = each(Phase.all)
+  tab = open_phone((320, 480), "/").tab
+  tab.set_reduced_motion(true)
+  come_to(tab, phase)
+
+  dismissals: List<List<Text>> = [["Close"], ["Start this one over", "Keep my work"], []]
+  for presses in dismissals {
+    tab.scroll_by(css("aside"), 0.0, 2000.0)
+    tab.focus("Choose a bird")
+    before = page_top(tab)
+    tab.press("enter")
+    for target in presses { tab.tap(target) }
+    if presses.is_empty() { tab.press("escape") }
+    expect tab.count(css("dialog")) == 0 and page_top(tab) == before and before < 0.0
+  }
+
+  tab.tap("Choose a bird")
+  birds = tab.texts(css(".choice small"))
+  expect birds.size >= 6
+  choices: List<List<Text>> = birds.map(words => [css(".choice", showing: words)])
+  for place, presses in choices + [["Start this one over", "Start over"]] {
+    come_to(tab, phase)
+    scroll_to_list(tab)
+    for target in presses {
+      if place % 2 == 0 { tab.tap(target) } else { tab.press_in(target, "enter") }
+    }
+
+    expect page_top(tab) == 0.0
+  }
 }

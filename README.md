@@ -26,7 +26,8 @@ It's written in Stet, whose pages are experimental. It has been tried only in Ch
 
 On a phone that's held upright, the throat, the warning line, the tilt buttons, Flashes, Black and the
 tally are on one screen. A hint takes the place of those buttons, and the page scrolls back to the throat
-when it begins or ends.
+when it begins or ends. Choosing any bird in the list, even the open one, or agreeing to start over, brings
+the page back to its top. Closing the list, or keeping the work, leaves it where it is.
 
 There are five species, of 7 to 37 feathers, and as many numbered birds of each as you like. Your work
 is kept in the browser, and the list of birds leads back to any that you've left unfinished. The address
@@ -250,6 +251,7 @@ search for a hint, nothing is proved never to hang or stop with an error.
 - That the throat is in view with a hint, a warning, the tilts, Flashes, Black and the tally, and that the
   captions are clear of the vine, on five upright screens from 320 by 568 to 768 by 1024. A phone on its
   side has a desk's layout.
+- That the page goes back to its top when a bird is chosen or started over, and not when the list is closed.
 - Where the feathers and badges are placed, and all that the page shows and does. Tests in Chromium play
   by mouse, touch and keys, in two tabs and on a phone's screen, and read back the notebook, the messages
   and the canvas. They read the counts, tilts, notes and poses off the canvas by their pixels, which has

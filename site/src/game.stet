@@ -191,6 +191,9 @@ pub fn open(next: Bird) {
   router.replace("?bird={next.species.name}&no={next.number}")
 }
 
+// On a phone, the list of birds is below the picture.
+pub fn scroll_to_top() { Window.scroll("html", 0, 0) }
+
 fn forget_past() {
   @history.clear()
   @hint = none
@@ -312,7 +315,9 @@ pub action ask_to_start_over() {
     is_destructive: true,
   )
 
-  if agrees { start_over(shown) }
+  if not agrees { return }
+  start_over(shown)
+  scroll_to_top()
 }
 
 // A tab that missed another's save learns only now that the sheet isn't the one that it showed.

@@ -8,6 +8,12 @@ import ./scene/plumage { swatch_of }
 pub view Picker() {
   var is_open = false
 
+  fn choose(bird: Bird) {
+    game.open(bird)
+    game.scroll_to_top()
+    @is_open = false
+  }
+
   <button
     class="bird-name"
     aria-label="Choose a bird"
@@ -23,9 +29,9 @@ pub view Picker() {
       <h2>"Choose a bird"</h2>
       <ZeroSwitch/>
       <div class="choices">
-        for species in Species.all { <Choice species={species} on.pick={@is_open = false}/> }
+        for species in Species.all { <Choice species={species} on.pick={choose(value)}/> }
       </div>
-      <UnderWay on.pick={@is_open = false}/>
+      <UnderWay on.pick={choose(value)}/>
       <footer>
         <button
           class="ghost"
@@ -49,7 +55,7 @@ fn bird_offered(species: Species) -> Bird {
   if is_under_way { game.bird } else { game.journal.first_unfinished(species) }
 }
 
-view Choice(species: Species, on.pick) {
+view Choice(species: Species, on.pick: Bird) {
   live bird = bird_offered(species)
   live finished = game.journal.finished_count(species)
 
@@ -58,10 +64,7 @@ view Choice(species: Species, on.pick) {
     autofocus={species == Species.all[0]}
     aria-label={species.title}
     aria-current={if species == game.bird.species { "true" }}
-    on.click={
-      game.open(@bird)
-      on.pick()
-    }
+    on.click={on.pick(@bird)}
   >
     <Swatch species={species}/>
     <span class="name">
@@ -88,7 +91,7 @@ view ZeroSwitch() {
 }
 
 // The unfinished work that no species' button leads to, such as that on a friend's bird.
-view UnderWay(on.pick) {
+view UnderWay(on.pick: Bird) {
   live offered = Species.all.map(bird_offered)
   live others = game.journal.under_way().filter(entry => not @offered.has(entry.bird))
 
@@ -96,13 +99,7 @@ view UnderWay(on.pick) {
   <h3>"Also under way"</h3>
   <div class="choices">
     for place, entry in @others key place {
-      <button
-        class="plain choice"
-        on.click={
-          game.open(entry.bird)
-          on.pick()
-        }
-      >
+      <button class="plain choice" on.click={on.pick(entry.bird)}>
         <Swatch species={entry.bird.species}/>
         <span class="name">
           {entry.bird.species.title}

@@ -1,5 +1,8 @@
 import test_tabs { css }
-import ./player { chosen_tilts, click_at, layout_of, open_game, set_feather, shows_pose, status }
+import ./player {
+  chosen_tilts, click_at, layout_of, open_game, press_all, saved_options, set_feather, shows_pose,
+  spoken, status,
+}
 
 with test_tabs
 
@@ -98,4 +101,26 @@ test "the tilt buttons flash in their own pose and the ones beside it, with no w
     tab.click("Pose {place + 1}")
     expect tab.texts(css(".tilts .flashing")).join("") == flashing
   }
+}
+
+test "Erase brings back the notes under a tilt that a hint set, even after a reload" {
+  set_time_limit(2m)
+  tab = open_game()
+  press_all(tab, "q r r b escape h")
+  tab.click("Mark it")
+  expect saved_options(tab) == "4 . 45 234 . . 234" and status(tab) == "1 of 7 feathers set"
+  if each(false, true) { tab.reload() }
+  tab.click("Erase")
+  expect chosen_tilts(tab) == ["4", "5"] and status(tab) == "0 of 7 feathers set"
+  tab.click("Erase")
+  expect spoken(tab) == "Line 1, feather 1: not set"
+}
+
+test "Erase brings back a lone note that a hint turned into a tilt" {
+  tab = open_game()
+  press_all(tab, "n 4 n h")
+  tab.click("Mark it")
+  expect spoken(tab) == "Line 1, feather 1: tilt 4, flashing"
+  tab.click("Erase")
+  expect spoken(tab) == "Line 1, feather 1: noted as 4, flashing"
 }

@@ -272,8 +272,7 @@ pub fn switch_zeros(are_hidden: Bool) {
 fn change_sheet(change: fn(edit Sheet)) {
   shown = copy @sheet
   catch_up()
-  var changed = copy @sheet
-  change(edit changed)
+  changed = @sheet.after(change)
   alters_unseen = any feather, mark in @sheet.marks {
     mark != shown.marks[feather] and mark != changed.marks[feather]
   }

@@ -15,7 +15,8 @@ It's written in Stet, whose pages are experimental. It has been tried only in Ch
 - **Turn the head** by picking a flower, by dragging sideways, or with Q and E. The counts round the
   throat are for that pose.
 - **Tilt a feather** by picking it, or moving with the arrows, and then choosing 1 to 5. With Notes
-  on (N), that only notes a tilt that it might have.
+  on (N), that only notes a tilt that it might have. However a feather gets its tilt, even from a hint,
+  **Erase** brings back the notes that it had just before. A second Erase takes those too.
 - **Mark what flashes** with Flashes (F) or Black (B). They keep only those of the feather's options that
   flash, or are black, in this pose.
 - **Pick a row** by picking its count, or with R. Flashes and Black then mark the rest of that row.
@@ -192,6 +193,12 @@ search for a hint, nothing is proved never to hang or stop with an error.
   answer, since they aren't given the puzzle.
 - A row's tally says how many of its feathers are flashing, and how many are undecided.
 - Any row that R picks has the outlined feather on it. That it steps through all three is only tested.
+
+**Notes under a tilt**
+
+- A move leaves each set feather's notes as they were, whether the tilt comes by hand, from Flashes or
+  Black, or from a hint. Erasing a tilt leaves those notes. That Undo, Redo and a reload keep them is only
+  tested.
 
 **Warnings and the notebook**
 

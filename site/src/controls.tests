@@ -111,7 +111,7 @@ test "Erase brings back the notes under a tilt that a hint set, even after a rel
   expect saved_options(tab) == "4 . 45 234 . . 234" and status(tab) == "1 of 7 feathers set"
   if each(false, true) { tab.reload() }
   tab.click("Erase")
-  expect chosen_tilts(tab) == ["4", "5"] and status(tab) == "0 of 7 feathers set"
+  expect spoken(tab) == "Line 1, feather 1: noted as 4 or 5"
   tab.click("Erase")
   expect spoken(tab) == "Line 1, feather 1: not set"
 }

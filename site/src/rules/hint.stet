@@ -118,13 +118,14 @@ pub fn Hint.feather(self) -> Feather {
 pub fn Hint.apply(self, edit sheet: Sheet) {
   claim @is_applied(old sheet, sheet)
 
+  before = copy sheet.marks
   match self {
     :mistake(feather) => sheet.marks[feather].erase()
-    :last_note(found) => sheet.marks[found.feather] = Mark.leaving(found.left)
+    :last_note(found) => sheet.marks[found.feather] = before[found.feather].leaving(found.left)
     :step(_, all) => for done, found in all {
       invariant are_written(all[..done], old sheet, sheet)
 
-      sheet.marks[found.feather] = Mark.leaving(found.left)
+      sheet.marks[found.feather] = before[found.feather].leaving(found.left)
     }
   }
 }
@@ -151,17 +152,19 @@ pub spec fn Hint.is_applied(self, before: Sheet, after: Sheet) -> Bool {
 spec fn are_written(all: [Finding], before: Sheet, after: Sheet) -> Bool {
   after.marks.size == before.marks.size and every feather, mark in after.marks {
     if any found in all { found.feather == feather } {
-      any found in all { found.feather == feather and shows(mark, found.left) }
+      any found in all {
+        found.feather == feather and shows(before.marks[feather], mark, found.left)
+      }
     } else {
       mark == before.marks[feather]
     }
   }
 }
 
-// One tilt is set, and more than one are noted.
-spec fn shows(mark: Mark, left: TiltSet) -> Bool {
+// One tilt is set over the earlier notes, and more than one are noted.
+spec fn shows(earlier: Mark, mark: Mark, left: TiltSet) -> Bool {
   if left.size() == 1 {
-    mark.tilt is some(tilt) and left.has(tilt)
+    mark.tilt is some(tilt) and left.has(tilt) and mark.notes == earlier.notes
   } else {
     mark == Mark { notes: left }
   }

@@ -37,10 +37,7 @@ fn narrowed(mark: Mark, verdict: Verdict, pose: Pose) -> Mark {
   }
 
   if mark.look_in(pose) != :undecided { return mark }
-  left = mark.options().filter(tilt => flashes(tilt, pose) == (verdict == :flashes))
-
-  // The notes stay under a tilt, as they do when it's chosen by hand.
-  if left.tilts() is [tilt] { Mark { tilt, notes: mark.notes } } else { Mark { notes: left } }
+  mark.leaving(mark.options().filter(tilt => flashes(tilt, pose) == (verdict == :flashes)))
 }
 
 spec fn is_undecided(mark: Mark, pose: Pose) -> Bool {

@@ -64,11 +64,12 @@ pub fn Mark.options(self) -> TiltSet {
 
 pub fn Mark.look_in(self, pose: Pose) -> Look { look_of(@options(), pose) }
 
-pub fn Mark.leaving(options: TiltSet) -> Mark {
+// If one option is left, the feather is set to it, and its notes stay underneath.
+pub fn Mark.leaving(self, options: TiltSet) -> Mark {
   claim if options != no_tilt { result.options() == options }
   claim (result.tilt is not none) == (options.size() == 1)
 
-  if options.tilts() is [tilt] { Mark { tilt } } else { Mark { notes: options } }
+  if options.tilts() is [tilt] { Mark { tilt, notes: @notes } } else { Mark { notes: options } }
 }
 
 // Choosing the tilt that a feather already has takes it off again.

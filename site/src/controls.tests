@@ -103,13 +103,18 @@ test "the tilt buttons flash in their own pose and the ones beside it, with no w
   }
 }
 
-test "Erase brings back the notes under a tilt that a hint set, even after a reload" {
+test "Erase brings back the notes under a tilt that a hint set, even after Redo or a reload" {
   set_time_limit(2m)
   tab = open_game()
   press_all(tab, "q r r b escape h")
   tab.click("Mark it")
   expect saved_options(tab) == "4 . 45 234 . . 234" and status(tab) == "1 of 7 feathers set"
-  if each(false, true) { tab.reload() }
+  match each(0..3) {
+    0 => {}
+    1 => press_all(tab, "ctrl+z ctrl+shift+z")
+    else => tab.reload()
+  }
+
   tab.click("Erase")
   expect spoken(tab) == "Line 1, feather 1: noted as 4 or 5"
   tab.click("Erase")

@@ -266,6 +266,16 @@ search for a hint, nothing is proved never to hang or stop with an error.
 
 The bird itself was checked by eye, and so were the swatches, whose hues are also tested to be far apart.
 
+## Limits
+
+- At 568 by 320, a picked row pushes "Tilt 5" and "Hint" off the edge. At 320 by 180 the controls are hard
+  to reach. At 800 by 500 the caption covers flower 1.
+- A screen reader isn't told the open bird's name, or whether a count in the notebook is met or broken. The
+  letter keys need a Latin layout.
+- A slow second tap on "Mark it" lands on Notes.
+- The question before starting over counts tilts, and not notes.
+- On a page that's pinched larger, choosing a bird keeps the zoom.
+
 ## The code
 
 | In site/src | What it has |

@@ -1,7 +1,6 @@
 import test_tabs { css }
-import ./player {
-  chosen_tilts, drawn_feathers, first_answer, open_game, set_feather, solve_first_bird, status,
-}
+import ./support/pixels { drawn_feathers }
+import ./support/player { chosen_tilts, first_answer, open_game, set_feather, status }
 
 with test_tabs
 

@@ -1,8 +1,8 @@
 import test_tabs { css }
-import ./player {
-  chosen_tilts, click_at, layout_of, open_game, press_all, saved_options, set_feather, shows_pose,
-  spoken, status,
+import ./support/player {
+  chosen_tilts, click_at, layout_of, open_game, press_all, set_feather, shows_pose, spoken, status,
 }
+import ./support/saves { saved_options }
 
 with test_tabs
 

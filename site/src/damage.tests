@@ -1,7 +1,7 @@
 // What the player is told when saved work can't be read.
-import test_tabs
 import test_tabs { BrowserTab, TabStorageArea, wait }
-import ./player { open_game, set_feather, status, visit_with }
+import ./support/player { open_game, set_feather, status }
+import ./support/saves { visit_with }
 
 with test_tabs
 

@@ -1,8 +1,9 @@
-import test_tabs { css, wait }
-import ./player {
-  chosen_tilts, drawn_feathers, open_game, set_feather, shows_pose, solve_first_bird, status,
-  visit_with,
+import test_tabs { css }
+import ./support/pixels { drawn_feathers }
+import ./support/player {
+  chosen_tilts, open_game, set_feather, shows_pose, solve_first_bird, status,
 }
+import ./support/saves { visit_with }
 
 with test_tabs
 

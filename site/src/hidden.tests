@@ -1,11 +1,12 @@
 // What a tab shows after a time in which it couldn't be seen.
 import json
-import test_tabs { BrowserTab, TestColor, css, open_blank_tab, wait }
+import test_tabs { BrowserTab, TestColor, open_blank_tab, wait }
 import ./journal { Entry, Journal }
-import ./player { color_at, first_answer, layout_of }
 import ./rules/sheet { Mark, Sheet }
 import ./rules/species { Bird, Species }
 import ./scene/point { Point }
+import ./support/pixels { color_at }
+import ./support/player { first_answer }
 
 with test_tabs
 

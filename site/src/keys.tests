@@ -1,5 +1,5 @@
 import test_tabs { BrowserTab, css }
-import ./player { open_game, press_all, shows_pose, spoken, status }
+import ./support/player { open_game, press_all, shows_pose, spoken, status }
 
 with test_tabs
 

@@ -1,6 +1,6 @@
 // What the page says of the address that it was opened at.
 import test_tabs { css, open_tab }
-import ./player { open_game }
+import ./support/player { open_game }
 
 with test_tabs
 

@@ -1,6 +1,6 @@
 // Flashes and Black on the outlined feather, and the warnings that notes get.
 import test_tabs { BrowserTab, css }
-import ./player { click_flower, open_game, pick, press_all, shows_pose, spoken, status }
+import ./support/player { click_flower, open_game, pick, press_all, shows_pose, spoken, status }
 
 with test_tabs
 

@@ -1,17 +1,10 @@
-import test_tabs { BrowserTab, becomes_true, css, open_tab }
-import ./player {
-  click_at, click_flower, layout_of, open_game, set_feather, shows_pose, solve_first_bird,
+import test_tabs { becomes_true, css, open_tab }
+import ./support/player {
+  click_at, click_flower, counts, held_tilts, layout_of, open_game, set_feather, shows_pose,
+  solve_first_bird,
 }
 
 with test_tabs
-
-pub fn counts(tab: BrowserTab) -> Text {
-  tab.texts(css(".count")).chunks(5).map(row => row.join("")).list().join(" ")
-}
-
-pub fn held_tilts(tab: BrowserTab, line: Int) -> List<Text> {
-  tab.texts(css("tr[aria-rowindex='{line + 1}'] .held b"))
-}
 
 test "counts are written down as the head turns to them" {
   tab = open_game()

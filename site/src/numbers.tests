@@ -1,27 +1,15 @@
 // The numbers on the canvas, as a player would read them.
 import test_tabs { BrowserTab, wait }
-import ./player { click_at, first_answer, click_flower, layout_of, open_game, set_feather }
-import ./reader { digit_at }
 import ./rules/patch { Feather }
 import ./rules/pinned { first_counts_of }
 import ./rules/species { Species }
-import ./rules/tilt { Pose, all_poses }
+import ./rules/tilt { all_poses }
 import ./scene/layout { flower_at }
 import ./scene/point { Point }
+import ./support/digits { count_on, counts_in, digit_at }
+import ./support/player { click_at, click_flower, first_answer, layout_of, open_game, set_feather }
 
 with test_tabs
-
-fn count_on(tab: BrowserTab, species: Species, row: Size) -> Text {
-  layout = layout_of(species)
-  digit_at(tab, layout.badges[row], layout.badge_radius() * 1.25)
-}
-
-// Each row's count in this pose, or a dot if it's hidden.
-pub fn counts_in(tab: BrowserTab, species: Species, pose: Pose) -> Text {
-  click_flower(tab, pose)
-  wait(2s)
-  List.filled_by(layout_of(species).badges.size, row => count_on(tab, species, row)).join("")
-}
 
 test "the bird shows every count that's visible, and none that's hidden" {
   set_time_limit(3m)

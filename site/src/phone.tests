@@ -2,13 +2,14 @@
 import json
 import test_tabs { BoundingBox, BrowserTab, css, open_blank_tab, open_tab, wait }
 import ./journal { Entry, Journal }
-import ./player {
-  click_at, drawn_feathers, first_answer, layout_of, on_canvas, set_feather, spoken, status, tally,
-  visit_with,
-}
 import ./rules/sheet { Sheet }
 import ./rules/species { Bird }
 import ./scene/point { Point }
+import ./support/pixels { drawn_feathers }
+import ./support/player {
+  click_at, first_answer, layout_of, on_canvas, set_feather, spoken, status, tally,
+}
+import ./support/saves { visit_with }
 
 with test_tabs
 

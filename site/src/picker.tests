@@ -1,5 +1,5 @@
 import test_tabs { BrowserTab, css }
-import ./player { first_answer, open_game, set_feather, solve_first_bird }
+import ./support/player { first_answer, open_game, set_feather, solve_first_bird }
 
 with test_tabs
 

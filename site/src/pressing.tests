@@ -2,14 +2,14 @@
 import math { pi, tau }
 import random
 import test_tabs { BrowserTab, css, open_blank_tab }
-import ./notebook { counts }
-import ./player {
-  click_flower, layout_of, on_canvas, open_game, press_all, saved_options, shows_pose, spoken,
-  status, tally,
-}
 import ./rules/tilt { all_poses }
 import ./scene/layout { flower_at }
 import ./scene/point { Point, mix }
+import ./support/player {
+  click_flower, counts, layout_of, on_canvas, open_game, press_all, shows_pose, spoken, status,
+  tally,
+}
+import ./support/saves { saved_options }
 
 with test_tabs
 

@@ -1,11 +1,11 @@
 // Picking a row, and marking all of it. The bee's tiers are AB, CDE and FG.
 import test_tabs { BrowserTab, css }
-import ./player {
-  badge_look, click_flower, color_at, drawn_feathers, layout_of, open_game, pick, pick_count,
-  press_all, saved_options, spoken, status, tally,
-}
 import ./rules/tilt { Pose }
-import ./scene/point { Point }
+import ./support/pixels { badge_look, color_at, drawn_feathers }
+import ./support/player {
+  click_flower, layout_of, open_game, pick, pick_count, press_all, spoken, status, tally,
+}
+import ./support/saves { saved_options }
 
 with test_tabs
 

@@ -1,19 +1,9 @@
 // What a visit begins from: an earlier version's save, or what a crash had taken.
 import test_tabs { BrowserTab, css, open_blank_tab, wait }
-import ./player { chosen_tilts, click_at, layout_of, open_game, status, visit_with }
+import ./support/player { chosen_tilts, click_at, layout_of, open_game, status }
+import ./support/saves { earlier_save, visit_with }
 
 with test_tabs
-
-// The page wrote this while it still saved in :local. The first bee is finished, and Costa's no.
-// 812 has two tilts, a note and a second pose.
-pub const earlier_save = `{"last_opened":{"species":"costas","number":812},"entries":[`
-  + `{"bird":{"species":"bee","number":1},"sheet":{"marks":[`
-  + [4, 2, 5, 3, 1, 4, 2].map(tilt => "\{\"tilt\":{tilt},\"notes\":\{\"bits\":0}}").join(",")
-  + `]},"seen_poses":[3],"was_finished":true,"is_replay":false},`
-  + `{"bird":{"species":"costas","number":812},"sheet":{"marks":[`
-  + `{"tilt":2,"notes":{"bits":0}},{"tilt":3,"notes":{"bits":0}},{"notes":{"bits":16}}`
-  + `,{"notes":{"bits":0}}`.repeat(24)
-  + `]},"seen_poses":[3,4],"was_finished":false,"is_replay":false}]}`
 
 fn bird_name(tab: BrowserTab) -> Text { tab.texts(css(".bird-name")).join("") }
 

@@ -1,6 +1,7 @@
 import test_tabs { css, open_tab, wait }
-import ./player { drawn_feathers, open_game, point_to, shows_pose, solve_first_bird, status }
 import ./scene/layout { flower_at }
+import ./support/pixels { drawn_feathers }
+import ./support/player { open_game, point_to, shows_pose, solve_first_bird, status }
 
 with test_tabs
 

@@ -1,13 +1,14 @@
 import test_tabs { BrowserTab, css, wait }
 import ./paint/overlay { loop_color_of }
-import ./player {
-  badge_look, chosen_tilts, click_at, click_flower, color_at, drawn_feathers, layout_of, on_canvas,
-  open_game, pick_count, point_to, press_all, set_feather, shows_pose, solve_first_bird, status,
-}
 import ./rules/patch { Patch }
 import ./rules/species { tiers_of }
-import ./rules/tilt { all_poses }
 import ./scene/layout { flower_at }
+import ./scene/point { Point }
+import ./support/pixels { badge_look, color_at, drawn_feathers, has_warning, warned_poses }
+import ./support/player {
+  chosen_tilts, click_at, click_flower, layout_of, on_canvas, open_game, pick_count, point_to,
+  press_all, set_feather, shows_pose, solve_first_bird,
+}
 
 with test_tabs
 
@@ -122,20 +123,10 @@ test "a finished throat follows the pointer, and flashes by the same rule" {
   expect drawn_feathers(tab, retreat: 1.0) == "*.**.*."
 }
 
-// A warning is a red disc with a mark down its middle, so this looks just to one side.
-pub fn has_warning(tab: BrowserTab, center: Point) -> Bool {
-  color = color_at(tab, center + Point { x: 7.0 })
-  (color.r, color.g, color.b) == (216, 30, 54)
-}
-
 test "warnings are drawn between feathers that clash, and on the flowers of broken counts" {
   tab = open_game()
   for feather, tilt in [4, 2, 5, 3, 1, 4, 3] { set_feather(tab, feather, tilt) }
-
-  // The marks take over a second to fade in fully after the welcome.
-  wait(2s)
-  warned = all_poses.filter(pose => has_warning(tab, flower_at(pose) + Point { x: 28.0, y: -24.0 }))
-  expect warned == [1, 4]
+  expect warned_poses(tab) == [1, 4]
 
   feathers = layout_of(:bee).feathers
   expect not has_warning(tab, feathers[4].toward(feathers[6], 0.5))

@@ -2,10 +2,10 @@
 import json
 import test_tabs { BrowserTab, css }
 import ./journal { Journal }
-import ./player { chosen_tilts, open_game, set_feather, status }
-import ./rules/sheet { Mark, Sheet }
+import ./rules/sheet { Mark }
 import ./rules/species { Bird }
 import ./rules/tilt_set { TiltSet }
+import ./support/player { chosen_tilts, open_game, set_feather, status }
 
 with test_tabs
 

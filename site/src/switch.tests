@@ -1,7 +1,7 @@
 // How the switch that hides the zeros is reached, saved and shared.
 import test_tabs { BrowserTab, css, open_tab, role }
-import ./player { open_game, press_all, saved_options, status, switch_zeros, tally, visit_with }
-import ./saving { earlier_save }
+import ./support/player { open_game, press_all, status, switch_zeros, tally }
+import ./support/saves { earlier_save, saved_options, visit_with }
 
 with test_tabs
 

@@ -1,23 +1,17 @@
 // What one tab's work may do to another's.
 import json
 import test_tabs { BrowserTab }
-import ./journal { Entry, Journal, read_journal }
-import ./player {
-  chosen_tilts, click_at, first_answer, layout_of, open_game, pick_count, saved_options,
-  set_feather, status, tally,
-}
+import ./journal { Entry, Journal }
 import ./rules/sheet { Mark, Sheet }
 import ./rules/species { Bird }
 import ./rules/tilt_set { TiltSet }
+import ./support/player {
+  chosen_tilts, click_at, first_answer, first_bird, layout_of, open_game, pick_count, set_feather,
+  status, tally,
+}
+import ./support/saves { saved_journal, saved_options }
 
 with test_tabs
-
-const first_bird = Bird { species: :bee, number: 1 }
-
-fn saved_journal(tab: BrowserTab) -> Journal {
-  text = tab.stored(:unsent, "feathers") else panic("the game has saved")
-  read_journal(text) else panic("the game saves what it can read")
-}
 
 test "starting over can still be undone after a friend's link is opened in another tab" {
   tab = open_game()

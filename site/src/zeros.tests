@@ -1,16 +1,14 @@
 // Hiding the zeros. The bee's rows are AB, CDE, FG, AC, BDF, EG, BE, CF and ADG, in that order.
 import test_tabs { BrowserTab, css, wait }
-import ./notebook { counts, held_tilts }
-import ./numbers { counts_in }
-import ./player {
-  badge_look, chosen_tilts, click_flower, color_at, layout_of, open_game, pick, pick_count,
-  press_all, saved_options, shows_pose, spoken, status, switch_zeros, tally,
-}
 import ./rules/species { Species }
 import ./rules/tilt { Pose, all_poses }
-import ./scene/layout { flower_at }
-import ./scene/point { Point }
-import ./stage { has_warning }
+import ./support/digits { counts_in }
+import ./support/pixels { badge_look, color_at, warned_poses }
+import ./support/player {
+  chosen_tilts, click_flower, counts, held_tilts, layout_of, open_game, pick_count, press_all,
+  shows_pose, spoken, status, switch_zeros, tally,
+}
+import ./support/saves { saved_options }
 
 with test_tabs
 
@@ -67,11 +65,6 @@ test "the notebook has a dot for a hidden zero, and concludes nothing from it" {
   expect counts(tab) == "··211 ··1·· 12321"
   expect [1, 2, 3].map(line => held_tilts(tab, line)) == [held[0], [], held[2]]
   expect tab.count(css("[class='count unseen'][role=img][aria-label=Hidden]")) == 6
-}
-
-fn warned_poses(tab: BrowserTab) -> List<Pose> {
-  wait(2s)
-  all_poses.filter(pose => has_warning(tab, flower_at(pose) + Point { x: 28.0, y: -24.0 }))
 }
 
 test "a hidden zero is never broken, though a hint still finds the wrong feather" {

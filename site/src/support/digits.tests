@@ -1,7 +1,10 @@
 // Reads digits off the canvas, by their pixels alone.
-import test_tabs { BrowserTab, css }
-import ./scene/camera { Camera }
-import ./scene/point { Point }
+import test_tabs { BrowserTab, css, wait }
+import ../rules/species { Species }
+import ../rules/tilt { Pose }
+import ../scene/camera { Camera }
+import ../scene/point { Point }
+import ./player { click_flower, layout_of }
 
 // The digits 0 to 7 of a bold face with no serifs, each stretched to fill its box. They're the mean
 // of DejaVu Sans and Liberation Sans, and a + is a cell that's half inked.
@@ -30,6 +33,18 @@ const sample_step = 0.05
 
 // Ink differs from its ground by more than this much green, out of 255.
 const least_contrast = 80
+
+// Each row's count in this pose, or a dot if it's hidden.
+pub fn counts_in(tab: BrowserTab, species: Species, pose: Pose) -> Text {
+  click_flower(tab, pose)
+  wait(2s)
+  List.filled_by(layout_of(species).badges.size, row => count_on(tab, species, row)).join("")
+}
+
+pub fn count_on(tab: BrowserTab, species: Species, row: Size) -> Text {
+  layout = layout_of(species)
+  digit_at(tab, layout.badges[row], layout.badge_radius() * 1.25)
+}
 
 // The digit that's written at this point of the scene, in a font of this size. It's "." if nothing
 // is written there, and "?" if what's there is like none of the glyphs.

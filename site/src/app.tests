@@ -1,6 +1,7 @@
 import test_tabs { css }
 import ./support/pixels { drawn_feathers }
-import ./support/player { chosen_tilts, first_answer, open_game, set_feather, status }
+import ./support/player { chosen_tilts, first_answer, is_finished, set_feather, status }
+import ./support/visits { open_game }
 
 with test_tabs
 
@@ -9,9 +10,9 @@ test "setting every feather rightly finishes the throat" {
   expect status(tab) == "0 of 7 feathers set"
   for feather, tilt in first_answer[..6] { set_feather(tab, feather, tilt) }
   expect status(tab) == "6 of 7 feathers set"
-  expect not tab.is_visible("Every feather is in its place")
+  expect not is_finished(tab)
   set_feather(tab, 6, 2)
-  expect tab.is_visible("Every feather is in its place")
+  expect is_finished(tab)
 }
 
 test "a full throat with a mistake says which poses to look at" {

@@ -1,8 +1,10 @@
 import test_tabs { css }
 import ./support/player {
-  chosen_tilts, click_at, layout_of, open_game, press_all, set_feather, shows_pose, spoken, status,
+  choose_bird, chosen_tilts, click_at, is_finished, layout_of, press_all, set_feather, shows_pose,
+  spoken, status, unread_counts,
 }
 import ./support/saves { saved_options }
+import ./support/visits { open_game }
 
 with test_tabs
 
@@ -23,7 +25,7 @@ test "a hint turns the head to its count, and marks nothing until it's asked to"
 
   expect shows_pose(tab, 3) and status(tab) == "6 of 7 feathers set"
   tab.click("Mark it")
-  expect tab.is_visible("Every feather is in its place")
+  expect is_finished(tab)
 }
 
 test "a hint finds a wrong feather, which can be erased and brought back" {
@@ -72,10 +74,7 @@ test "a hint goes as soon as it might be out of date" {
     1 => tab.click("Undo")
     2 => click_at(tab, layout_of(:bee).feathers[5])
     3 => set_feather(open_game(), 6, 2)
-    else => {
-      tab.click("Choose a bird")
-      tab.click("Anna’s hummingbird")
-    }
+    else => choose_bird(tab, "Anna’s hummingbird")
   }
 
   expect not tab.is_visible("Mark it")
@@ -89,7 +88,7 @@ test "a hint that compares two poses puts both in the notebook, and marks its wh
   ]
 
   // Only poses 4 and 5 are still to be read, in each of the three rows.
-  expect shows_pose(tab, 2) and tab.count(css("[aria-label='Not read yet']")) == 6
+  expect shows_pose(tab, 2) and unread_counts(tab) == 6
   tab.click("Mark it")
   expect chosen_tilts(tab) == ["3"] and status(tab) == "2 of 7 feathers set"
 }

@@ -1,7 +1,8 @@
 // What the player is told when saved work can't be read.
-import test_tabs { BrowserTab, TabStorageArea, wait }
-import ./support/player { open_game, set_feather, status }
-import ./support/saves { visit_with }
+import test_tabs { TabStorageArea, wait }
+import ./support/player { set_feather, status }
+import ./support/saves { store_text, visit_with }
+import ./support/visits { begin, begin_if_welcomed, open_game }
 
 with test_tabs
 
@@ -10,7 +11,7 @@ const notice = "Some of your saved work couldn’t be read."
 test "saved text that's cut short is reported, until the player has made a move" {
   tab = visit_with(:local, `{"last_opened":{"species":"fiery","number":3},"entries":[{"bird":`)
   expect tab.is_visible(notice)
-  tab.click("Set your first throat")
+  begin(tab)
   set_feather(tab, 0, 4)
   tab.reload()
   expect status(tab) == "1 of 7 feathers set" and not tab.is_visible(notice)
@@ -27,10 +28,6 @@ const damaged_texts: List<Text> = [
   whole.replace(`"tilt":5`, `"tilt":6`),
   whole.replace(`"number":1`, `"number":0`),
 ]
-
-fn begin_if_welcomed(tab: BrowserTab) {
-  if tab.is_visible("Set your first throat") { tab.click("Set your first throat") }
-}
 
 test "whatever is damaged, and wherever it was saved, every visit says so until a move is made" {
   set_time_limit(3m)
@@ -61,7 +58,7 @@ test "damage that's found during a visit is reported, even if it's a move that f
   set_time_limit(2m)
   tab = open_game()
   is_heard = each(true, false)
-  tab.store(:unsent, "feathers", each(damaged_texts[1], damaged_texts[2]), is_heard: is_heard)
+  store_text(tab, each(damaged_texts[1], damaged_texts[2]), is_heard: is_heard)
   if not is_heard { tab.press("4") }
   expect tab.is_visible(notice)
 }
@@ -69,7 +66,7 @@ test "damage that's found during a visit is reported, even if it's a move that f
 test "text that can't be read at all is still there after a save" {
   (area, key) = each((TabStorageArea.local, "feathers"), (TabStorageArea.unsent, "feathers.unread"))
   tab = visit_with(area, damaged_texts[1])
-  tab.click("Set your first throat")
+  begin(tab)
   tab.press("4")
   expect tab.stored(area, key) == damaged_texts[1]
 }

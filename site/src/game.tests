@@ -1,9 +1,11 @@
 import test_tabs { css }
 import ./support/pixels { drawn_feathers }
 import ./support/player {
-  chosen_tilts, open_game, set_feather, shows_pose, solve_first_bird, status,
+  bird_name, choose_bird, chosen_tilts, set_feather, shows_pose, solve_first_bird, status,
+  unread_counts,
 }
-import ./support/saves { visit_with }
+import ./support/saves { store_text, visit_with }
+import ./support/visits { is_welcomed, open_game }
 
 with test_tabs
 
@@ -11,34 +13,31 @@ test "work is kept through a reload, and through a visit to another bird" {
   tab = open_game()
   set_feather(tab, 6, 2)
   tab.click("Pose 1")
-  tab.click("Choose a bird")
-  tab.click("Anna’s hummingbird")
+  choose_bird(tab, "Anna’s hummingbird")
   expect status(tab) == "0 of 19 feathers set" and shows_pose(tab, 3) and tab.is_disabled("Undo")
   expect tab.address() == "/?bird=annas&no=1"
 
   tab.visit("/")
   expect status(tab) == "0 of 19 feathers set"
-  tab.click("Choose a bird")
-  tab.click("Bee hummingbird")
+  choose_bird(tab, "Bee hummingbird")
   expect drawn_feathers(tab) == "??????*"
-  expect tab.count(css("[aria-label='Not read yet']")) == 9
+  expect unread_counts(tab) == 9
 }
 
 test "leaving a large bird for a small one doesn't keep a feather that isn't there" {
   tab = open_game("/?bird=fiery&no=2")
   set_feather(tab, 36, 3, :fiery)
-  tab.click("Choose a bird")
-  tab.click("Bee hummingbird")
+  choose_bird(tab, "Bee hummingbird")
   tab.click("Tilt 4")
   expect drawn_feathers(tab) == "*??????"
 }
 
 test "an address chooses the bird, unless it makes no sense" {
   tab = open_game("/?bird=costas&no=812")
-  expect tab.texts(css(".bird-name")) == ["Costa’s hummingbird no. 812"]
+  expect bird_name(tab) == "Costa’s hummingbird no. 812"
   for address in ["/?bird=dodo&no=1", "/?bird=ruby&no=0", "/?bird=ruby&no=x", "/?bird=ruby"] {
     tab.visit(address)
-    expect tab.texts(css(".bird-name")) == ["Costa’s hummingbird no. 812"]
+    expect bird_name(tab) == "Costa’s hummingbird no. 812"
   }
 }
 
@@ -62,9 +61,7 @@ test "starting over can be undone" {
   tab = open_game()
   set_feather(tab, 0, 4)
   set_feather(tab, 1, 2)
-  tab.click("Choose a bird")
-  tab.click("Start this one over")
-  tab.click("Start over")
+  player.start_over(tab)
   expect status(tab) == "0 of 7 feathers set"
   tab.click("Undo")
   expect status(tab) == "2 of 7 feathers set"
@@ -87,12 +84,10 @@ test "two tabs share their work, and Undo in one doesn't erase the other's" {
   set_feather(second, 1, 2)
   expect status(first) == "2 of 7 feathers set" and first.is_disabled("Undo")
 
-  second.click("Choose a bird")
-  second.click("Anna’s hummingbird")
+  choose_bird(second, "Anna’s hummingbird")
   set_feather(first, 2, 5)
   second.click("Tilt 3")
-  expect status(first) == "3 of 7 feathers set"
-    and second.texts(css(".bird-name")) == ["Anna’s hummingbird no. 1"]
+  expect status(first) == "3 of 7 feathers set" and bird_name(second) == "Anna’s hummingbird no. 1"
 }
 
 test "a tab that slept through another's work on its bird doesn't erase it" {
@@ -106,7 +101,7 @@ test "a tab that slept through another's work on its bird doesn't erase it" {
   others = `{"last_opened":{"species":"bee","number":1},"entries":[{`
     + `"bird":{"species":"bee","number":1},"sheet":{"marks":[{},{},{},{},{},{},{"tilt":2}]}}]}`
 
-  tab.store(:unsent, "feathers", others, is_heard: false)
+  store_text(tab, others, is_heard: false)
   (button, looks) = each(
     ("Pose 5", "??????*"),
     ("Tilt 2", "?*????*"),
@@ -130,9 +125,8 @@ test "the game goes on if nothing can be saved" {
 
 test "a saved sheet of the wrong size is set aside" {
   tab = open_game()
-  tab.store(
-    :unsent,
-    "feathers",
+  store_text(
+    tab,
     `{"entries":[{"bird":{"species":"bee","number":1},"sheet":{"marks":[{"tilt":4}]}}]}`,
   )
   set_feather(tab, 6, 2)
@@ -148,7 +142,7 @@ test "a saved sheet of the wrong size doesn't cost the work on another bird" {
   opening = each("", `"last_opened":{"species":"bee","number":1},`)
   damaged = "\{{opening}\"entries\":[{short_entry},{good_entry}]}"
   tab = visit_with(:unsent, damaged)
-  expect not tab.is_visible("Set your first throat") and status(tab) == "0 of 7 feathers set"
+  expect not is_welcomed(tab) and status(tab) == "0 of 7 feathers set"
 
   // The good entry outlasts a save, and the damaged one can still be recovered by hand.
   set_feather(tab, 6, 2)

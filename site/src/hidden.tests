@@ -1,5 +1,4 @@
 // What a tab shows after a time in which it couldn't be seen.
-import json
 import test_tabs { BrowserTab, TestColor, open_blank_tab, wait }
 import ./journal { Entry, Journal }
 import ./rules/sheet { Mark, Sheet }
@@ -7,6 +6,7 @@ import ./rules/species { Bird, Species }
 import ./scene/point { Point }
 import ./support/pixels { color_at }
 import ./support/player { first_answer }
+import ./support/saves { store_journal }
 
 with test_tabs
 
@@ -40,7 +40,7 @@ test "a tab shows the open bird whole, whichever it had when it was last drawn, 
   tab.set_reduced_motion(true)
   tab.visit("/")
   for later in 1..journals.size {
-    tab.store(:unsent, "feathers", json.encode(journals[later - 1]), is_heard: false)
+    store_journal(tab, journals[later - 1], is_heard: false)
     if not was_drawn { tab.hide() }
     tab.visit("/")
     if was_drawn {
@@ -49,7 +49,7 @@ test "a tab shows the open bird whole, whichever it had when it was last drawn, 
     }
 
     // This is how the work that a crash took comes back.
-    tab.store(:unsent, "feathers", json.encode(journals[later]))
+    store_journal(tab, journals[later])
     wait(2s)
     tab.show()
     shown = samples(tab)

@@ -1,5 +1,6 @@
 import test_tabs { BrowserTab, css }
-import ./support/player { open_game, press_all, shows_pose, spoken, status }
+import ./support/player { is_finished, press_all, shows_pose, spoken, status }
+import ./support/visits { open_game }
 
 with test_tabs
 
@@ -13,9 +14,9 @@ fn hold(tab: BrowserTab, key: Str) {
 test "a whole throat can be set from the keyboard, and then the keys only turn the head" {
   tab = open_game()
   press_all(tab, "4 right 2 down 1 left 3 left 5 down 4 right 2")
-  expect tab.is_visible("Every feather is in its place")
+  expect is_finished(tab)
   press_all(tab, "3 backspace ctrl+z h left")
-  expect tab.is_visible("Every feather is in its place") and shows_pose(tab, 2)
+  expect is_finished(tab) and shows_pose(tab, 2)
 }
 
 test "the head stops at either end" {
@@ -43,11 +44,11 @@ test "the selected feather is described as the keys change it" {
 test "H and Enter take a hint, again and again" {
   tab = open_game()
   for _ in 0..40 {
-    if tab.is_visible("Every feather is in its place") { break }
+    if is_finished(tab) { break }
     press_all(tab, "h enter")
   }
 
-  expect tab.is_visible("Every feather is in its place")
+  expect is_finished(tab)
 }
 
 test "keys don't reach the bird while the help is open" {

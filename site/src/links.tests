@@ -1,6 +1,7 @@
 // What the page says of the address that it was opened at.
-import test_tabs { css, open_tab }
-import ./support/player { open_game }
+import test_tabs
+import ./support/player { bird_name }
+import ./support/visits { begin, open_game, open_page }
 
 with test_tabs
 
@@ -22,7 +23,7 @@ test "a link that names no bird says so, and opens the last one" {
   ] {
     tab.visit("/?{query}")
     expect tab.is_visible(notice) and tab.address() == "/?bird=fiery&no=3"
-    expect tab.texts(css(".bird-name")) == ["Fiery-throated hummingbird no. 3"]
+    expect bird_name(tab) == "Fiery-throated hummingbird no. 3"
   }
 }
 
@@ -34,15 +35,14 @@ test "a good link says nothing, and nor does an address that isn't about a bird"
     ("/?bird=ruby&no=5&from=chat", "Ruby-throated hummingbird no. 5"),
   ] {
     tab.visit(address)
-    expect not tab.is_visible(notice) and tab.texts(css(".bird-name")) == [name]
+    expect not tab.is_visible(notice) and bird_name(tab) == name
   }
 }
 
 test "a bad link says so on a first visit too, until the first move" {
-  tab = open_tab("/?bird=costas&no=12.")
-  tab.set_frame_rate(4)
+  tab = open_page("/?bird=costas&no=12.")
   expect tab.is_visible(notice)
-  tab.click("Set your first throat")
+  begin(tab)
   expect tab.is_visible(notice) and tab.address() == "/?bird=bee&no=1"
   tab.click("Tilt 4")
   expect not tab.is_visible(notice)

@@ -1,6 +1,7 @@
 // Flashes and Black on the outlined feather, and the warnings that notes get.
 import test_tabs { BrowserTab, css }
-import ./support/player { click_flower, open_game, pick, press_all, shows_pose, spoken, status }
+import ./support/player { click_flower, pick, press_all, shows_pose, spoken, status }
+import ./support/visits { open_game }
 
 with test_tabs
 

@@ -1,8 +1,10 @@
-import test_tabs { becomes_true, css, open_tab }
+import test_tabs { becomes_true, css }
 import ./support/player {
-  click_at, click_flower, counts, held_tilts, layout_of, open_game, set_feather, shows_pose,
-  solve_first_bird,
+  click_at, click_flower, counts, held_tilts, layout_of, set_feather, shows_pose, solve_first_bird,
+  start_over, unread_counts,
 }
+import ./support/saves { store_text }
+import ./support/visits { begin, open_game, open_page }
 
 with test_tabs
 
@@ -54,26 +56,23 @@ test "the notebook keeps the counts that it shows when a finished bird is starte
 
 test "however a bird comes off show, the notebook shows only the pose that it has written down" {
   set_time_limit(2m)
-  tab = open_tab("/")
-  tab.set_frame_rate(4)
+  tab = open_page()
   way = each(0..4)
   if way > 0 {
-    tab.click("Set your first throat")
+    begin(tab)
     solve_first_bird(tab)
   }
 
   blank = `{"last_opened":{"species":"bee","number":1}}`
   expect becomes_true(10s, () => shows_pose(tab, 5))
   match way {
-    0 => tab.click("Set your first throat")
+    0 => begin(tab)
     1 => tab.click("Another like this one")
-    2 => tab.store(:unsent, "feathers", blank)
-    else => for button in ["Choose a bird", "Start this one over", "Start over"] {
-      tab.click(button)
-    }
+    2 => store_text(tab, blank)
+    else => start_over(tab)
   }
 
-  expect tab.count(css("[aria-label='Not read yet']")) == 12
+  expect unread_counts(tab) == 12
   tab.reload()
-  expect tab.count(css("[aria-label='Not read yet']")) == 12
+  expect unread_counts(tab) == 12
 }

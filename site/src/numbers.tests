@@ -7,7 +7,8 @@ import ./rules/tilt { all_poses }
 import ./scene/layout { flower_at }
 import ./scene/point { Point }
 import ./support/digits { count_on, counts_in, digit_at }
-import ./support/player { click_at, click_flower, first_answer, layout_of, open_game, set_feather }
+import ./support/player { click_at, click_flower, first_answer, layout_of, set_feather }
+import ./support/visits { open_game }
 
 with test_tabs
 

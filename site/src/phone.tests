@@ -1,6 +1,6 @@
 // What a phone's screen has to show at once.
 import json
-import test_tabs { BoundingBox, BrowserTab, css, open_blank_tab, open_tab, wait }
+import test_tabs { BoundingBox, BrowserTab, css, wait }
 import ./journal { Entry, Journal }
 import ./rules/sheet { Sheet }
 import ./rules/species { Bird }
@@ -9,24 +9,12 @@ import ./support/pixels { drawn_feathers }
 import ./support/player {
   click_at, first_answer, layout_of, on_canvas, set_feather, spoken, status, tally,
 }
-import ./support/saves { visit_with }
+import ./support/saves { store_journal, visit_with }
+import ./support/visits { Phone, begin, open_page, open_phone }
 
 with test_tabs
 
-data Phone { tab: BrowserTab, width: Int, height: Int }
-
 const sizes: List<(Int, Int)> = [(390, 740), (320, 568)]
-
-fn open_phone(size: (Int, Int), address: Str) -> Phone {
-  // A touch screen has taller buttons.
-  tab = open_blank_tab()
-  tab.add_touch_screen()
-  tab.resize(size.0, size.1)
-  tab.visit(address)
-  tab.set_frame_rate(4)
-  tab.click("Set your first throat")
-  Phone { tab, width: size.0, height: size.1 }
-}
 
 // The part of the window that the largest throat takes up, with its counts.
 fn throat_box(tab: BrowserTab) -> BoundingBox {
@@ -149,9 +137,8 @@ test "a full, wrong throat is on screen with the longest warning, and with its h
 
 test "every caption has only sky behind it" {
   set_time_limit(3m)
-  tab = open_tab("/")
-  tab.set_frame_rate(4)
-  if each(false, true) { tab.click("Set your first throat") }
+  tab = open_page()
+  if each(false, true) { begin(tab) }
   for (width, height) in more_sizes {
     tab.resize(width, height)
     expect is_caption_clear(tab)
@@ -271,7 +258,7 @@ fn come_to(tab: BrowserTab, phase: Phase) {
   bee = Entry { bird: Bird { species: :bee, number: 1 }, sheet, was_finished: phase == :finished }
   var other = Journal {}.entry_for(Bird { species: :costas, number: 812 })
   other.sheet.marks[0].toggle_tilt(3)
-  tab.store(:unsent, "feathers", json.encode(Journal { entries: [bee, other] }), is_heard: false)
+  store_journal(tab, Journal { entries: [bee, other] }, is_heard: false)
   tab.visit("/?bird=bee&no=1")
   if phase == :hinting { tab.press("h") }
 }

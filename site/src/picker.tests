@@ -1,18 +1,20 @@
 import test_tabs { BrowserTab, css }
-import ./support/player { first_answer, open_game, set_feather, solve_first_bird }
+import ./support/player {
+  choose_bird, first_answer, press_all, set_feather, solve_first_bird, spoken, start_over,
+}
+import ./support/visits { open_game }
 
 with test_tabs
 
 test "work on a friend's bird can be found again after a look at another" {
   tab = open_game("/?bird=costas&no=812")
   tab.click("Tilt 3")
-  tab.click("Choose a bird")
-  tab.click("Bee hummingbird")
+  choose_bird(tab, "Bee hummingbird")
   tab.click("Choose a bird")
   expect tab.has_text(css("dialog"), "no. 812")
   tab.click(css("dialog button", showing: "no. 812"))
   expect tab.address() == "/?bird=costas&no=812"
-    and tab.texts(css("#selection")) == ["Line 1, feather 1: tilt 3, flashing"]
+    and spoken(tab) == "Line 1, feather 1: tilt 3, flashing"
 }
 
 // Each bird that the list leads to, as in "Bee no. 1".
@@ -37,9 +39,7 @@ test "the list leads once to every bird that has unfinished work, and to no fini
   expect offered(tab) == usual
 
   // A second go at a finished bird, which is full but wrong.
-  tab.click("Choose a bird")
-  tab.click("Start this one over")
-  tab.click("Start over")
+  start_over(tab)
   for feather, tilt in first_answer[..6] + [3] { set_feather(tab, feather, tilt) }
 
   // A tilt, a note, work on a bird that's offered anyway, and just a look.
@@ -47,7 +47,7 @@ test "the list leads once to every bird that has unfinished work, and to no fini
     ("bee&no=7", "3"), ("bee&no=8", "n 3"), ("bee&no=2", "3"), ("bee&no=9", "e"),
   ] {
     tab.visit("/?bird={bird}")
-    for key in keys.split(' ') { tab.press(key) }
+    press_all(tab, keys)
   }
 
   tab.visit("/?bird=ruby&no=1")

@@ -1,28 +1,18 @@
 // What a press on the picture does in play: a click, a turn of the head, or nothing.
 import math { pi, tau }
 import random
-import test_tabs { BrowserTab, css, open_blank_tab }
+import test_tabs { BrowserTab, css }
 import ./rules/tilt { all_poses }
 import ./scene/layout { flower_at }
 import ./scene/point { Point, mix }
 import ./support/player {
-  click_flower, counts, layout_of, on_canvas, open_game, press_all, shows_pose, spoken, status,
-  tally,
+  click_flower, counts, layout_of, on_canvas, press_all, shows_pose, spoken, status, tally,
+  unread_counts,
 }
 import ./support/saves { saved_options }
+import ./support/visits { blank_phone, open_game, open_phone }
 
 with test_tabs
-
-fn open_on_phone(size: (Int, Int), address: Str = "/?bird=bee&no=1") -> BrowserTab {
-  tab = open_blank_tab()
-  tab.add_touch_screen()
-  tab.resize(size.0, size.1)
-  tab.set_reduced_motion(true)
-  tab.visit(address)
-  tab.set_frame_rate(4)
-  tab.click("Set your first throat")
-  tab
-}
 
 fn is_scrolled(tab: BrowserTab) -> Bool { tab.bounding_box(css("main")).y < 0.0 }
 
@@ -50,7 +40,7 @@ fn stroke(tab: BrowserTab, device: Device, start: Point, offsets: [Point]) {
 test "a swipe up the picture scrolls the page, and Black then marks for the same pose" {
   set_time_limit(2m)
   (width, height) = each((390, 664), (320, 568))
-  tab = open_on_phone((width, height))
+  tab = open_phone((width, height), "/?bird=bee&no=1", is_still: true).tab
   click_flower(tab, 2)
   press_all(tab, "r r")
   for drift in [0.0, 30.0, -30.0] {
@@ -70,7 +60,7 @@ test "a swipe up the picture scrolls the page, and Black then marks for the same
 
 test "two fingers that spread on the throat turn nothing, and one that's dragged sideways does" {
   set_time_limit(2m)
-  tab = open_on_phone((390, 664))
+  tab = open_phone((390, 664), "/?bird=bee&no=1", is_still: true).tab
   tab.finger_down(css("canvas"), 120.0, 320.0)
   tab.finger_down(css("canvas"), 270.0, 320.0, finger: 2)
   tab.finger_move(css("canvas"), 340.0, 320.0, finger: 2)
@@ -100,10 +90,7 @@ test "a click that slips 9 pixels picks its feather, and a drag straight down do
 }
 
 test "the welcome follows a finger, which can still scroll the page" {
-  tab = open_blank_tab()
-  tab.add_touch_screen()
-  tab.resize(390, 664)
-  tab.set_reduced_motion(true)
+  tab = blank_phone((390, 664), is_still: true).tab
   tab.visit("/")
   stroke(tab, :finger, Point { x: 40.0, y: 280.0 }, [])
   expect shows_pose(tab, 1)
@@ -114,7 +101,9 @@ test "the welcome follows a finger, which can still scroll the page" {
 // The tests below draw their gestures at random, on a throat whose feathers are close together.
 const draws = 14
 
-fn open_fiery() -> BrowserTab { open_on_phone((390, 664), "/?bird=fiery&no=7") }
+fn open_fiery() -> BrowserTab {
+  open_phone((390, 664), "/?bird=fiery&no=7", is_still: true).tab
+}
 
 // A point near the middle of one of the fourth line's feathers, which are numbered from 1.
 fn draw_start(edit rng: random.Rng, tab: BrowserTab, number: Int) -> Point {
@@ -139,9 +128,7 @@ fn draw_step(
 
 const nearly_diagonal = tau / 8.0 - 0.03
 
-fn has_never_turned(tab: BrowserTab) -> Bool {
-  shows_pose(tab, 3) and tab.count(css("[aria-label='Not read yet']")) == 12
-}
+fn has_never_turned(tab: BrowserTab) -> Bool { shows_pose(tab, 3) and unread_counts(tab) == 12 }
 
 fn has_picked_nothing(tab: BrowserTab) -> Bool {
   spoken(tab) == "Line 1, feather 1: not set" and tally(tab) == ""

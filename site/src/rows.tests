@@ -3,9 +3,11 @@ import test_tabs { BrowserTab, css }
 import ./rules/tilt { Pose }
 import ./support/pixels { badge_look, color_at, drawn_feathers }
 import ./support/player {
-  click_flower, layout_of, open_game, pick, pick_count, press_all, spoken, status, tally,
+  choose_bird, click_flower, is_finished, layout_of, pick, pick_count, press_all, spoken,
+  start_over, status, tally,
 }
 import ./support/saves { saved_options }
+import ./support/visits { open_game }
 
 with test_tabs
 
@@ -101,8 +103,8 @@ test "rows alone finish a throat, with no warning on the way" {
   }
 
   mark_row(tab, 3, "CDE", "Black")
-  expect tab.is_visible("Every feather is in its place") and saved_options(tab) == "4 2 5 3 1 4 2"
-  for button in ["Choose a bird", "Start this one over", "Start over"] { tab.click(button) }
+  expect is_finished(tab) and saved_options(tab) == "4 2 5 3 1 4 2"
+  start_over(tab)
   expect status(tab) == "0 of 7 feathers set" and tally(tab) == ""
 }
 
@@ -151,7 +153,7 @@ test "picking a feather, an arrow, Escape, Hint or another bird drops the row" {
       :arrow => tab.press("left")
       :escape => tab.press("escape")
       :hint => tab.click("Hint")
-      :other_bird => for button in ["Choose a bird", "Anna’s hummingbird"] { tab.click(button) }
+      :other_bird => choose_bird(tab, "Anna’s hummingbird")
     }
 
     expect tally(tab) == ""
@@ -161,7 +163,8 @@ test "picking a feather, an arrow, Escape, Hint or another bird drops the row" {
 test "leaving a large bird for a small one doesn't keep a row that isn't there" {
   tab = open_game("/?bird=fiery&no=3")
   press_all(tab, "r r r")
-  for button in ["Choose a bird", "Bee hummingbird", "Flashes"] { tab.click(button) }
+  choose_bird(tab, "Bee hummingbird")
+  tab.click("Flashes")
   expect saved_options(tab) == "234 . . . . . ."
 }
 

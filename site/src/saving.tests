@@ -1,28 +1,24 @@
 // What a visit begins from: an earlier version's save, or what a crash had taken.
 import test_tabs { BrowserTab, css, open_blank_tab, wait }
-import ./support/player { chosen_tilts, click_at, layout_of, open_game, status }
-import ./support/saves { earlier_save, visit_with }
+import ./support/player {
+  bird_name, chosen_tilts, click_at, layout_of, press_all, set_count, spoken, status, unread_counts,
+}
+import ./support/saves { earlier_save, store_text, visit_with }
+import ./support/visits { begin, is_welcomed, open_game, visit }
 
 with test_tabs
 
-fn bird_name(tab: BrowserTab) -> Text { tab.texts(css(".bird-name")).join("") }
-
-// The earlier save's note is wrong, so a warning takes the place of this number in the status.
-fn set_count(tab: BrowserTab) -> Text { tab.attribute(css("progress"), "value") else "" }
-
-fn erase_two_feathers(tab: BrowserTab) {
-  for key in ["backspace", "right", "backspace"] { tab.press(key) }
-}
+fn erase_two_feathers(tab: BrowserTab) { press_all(tab, "backspace right backspace") }
 
 test "all that an earlier version saved is there, before and after it's saved afresh" {
   tab = visit_with(:local, earlier_save)
   for _ in 0..2 {
-    expect not tab.is_visible("Set your first throat") and tab.count(css(".toast")) == 0
+    expect not is_welcomed(tab) and tab.count(css(".toast")) == 0
     expect bird_name(tab) == "Costa’s hummingbird no. 812" and set_count(tab) == "2"
     expect status(tab) == "A count in pose 3 can’t be met."
-    expect chosen_tilts(tab) == ["2"] and tab.count(css("[aria-label='Not read yet']")) == 9
+    expect chosen_tilts(tab) == ["2"] and unread_counts(tab) == 9
     click_at(tab, layout_of(:costas).feathers[2])
-    expect tab.texts(css("#selection")) == ["Line 1, feather 3: noted as 5, black"]
+    expect spoken(tab) == "Line 1, feather 3: noted as 5, black"
     tab.click("Choose a bird")
     expect tab.texts(css(".choice"))[0].ends_with("no. 2 1 finished")
 
@@ -46,9 +42,9 @@ test "an earlier version's save never brings back work that has since been chang
   expect set_count(tab) == "0"
 
   // Nor does it stand in for a newer text that can't be read.
-  tab.store(:unsent, "feathers", "\{")
+  store_text(tab, "\{")
   tab.visit("/?bird=costas&no=812")
-  tab.click("Set your first throat")
+  begin(tab)
   expect status(tab) == "0 of 27 feathers set" and tab.stored(:local, "feathers") == earlier_save
 }
 
@@ -56,8 +52,7 @@ test "an earlier version's work can be played on while there's no room to save i
   tab = open_blank_tab()
   tab.store(:local, "feathers", earlier_save)
   tab.set_storage_full(true)
-  tab.visit("/")
-  tab.set_frame_rate(4)
+  visit(tab, "/")
   expect set_count(tab) == "2"
   erase_two_feathers(tab)
   expect set_count(tab) == "0"
@@ -74,7 +69,7 @@ test "work that comes back after a crash leads to its last bird, unless a link n
     each(("/", "Costa’s hummingbird no. 812"), ("/?bird=bee&no=5", "Bee hummingbird no. 5"))
 
   tab = visit_with(:unsent, each(`{}`, `{"last_opened":{"species":"bee","number":3}}`), address)
-  tab.store(:unsent, "feathers", earlier_save)
+  store_text(tab, earlier_save)
   expect bird_name(tab) == name
   tab.visit("/")
   expect bird_name(tab) == name

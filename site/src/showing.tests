@@ -1,13 +1,15 @@
-import test_tabs { css, open_tab, wait }
+import test_tabs { css, wait }
 import ./scene/layout { flower_at }
 import ./support/pixels { drawn_feathers }
-import ./support/player { open_game, point_to, shows_pose, solve_first_bird, status }
+import ./support/player {
+  is_finished, point_to, press_all, shows_pose, solve_first_bird, start_over, status, unread_counts,
+}
+import ./support/visits { begin, is_welcomed, open_game, open_page }
 
 with test_tabs
 
 test "the welcome shows a finished bird, which looks about until the pointer leads it" {
-  tab = open_tab("/")
-  tab.set_frame_rate(4)
+  tab = open_page()
   wait(1500ms)
   expect shows_pose(tab, 4)
   point_to(tab, flower_at(1), retreat: 1.0)
@@ -16,19 +18,17 @@ test "the welcome shows a finished bird, which looks about until the pointer lea
 }
 
 test "nothing done during the welcome touches the first puzzle, and it comes only once" {
-  tab = open_tab("/")
-  tab.set_frame_rate(4)
-  for key in ["4", "e", "e", "h"] { tab.press(key) }
-  tab.click("Set your first throat")
+  tab = open_page()
+  press_all(tab, "4 e e h")
+  begin(tab)
   expect status(tab) == "0 of 7 feathers set" and shows_pose(tab, 3)
-  expect tab.count(css("[aria-label='Not read yet']")) == 12
+  expect unread_counts(tab) == 12
   tab.reload()
-  expect not tab.is_visible("Set your first throat") and status(tab) == "0 of 7 feathers set"
+  expect not is_welcomed(tab) and status(tab) == "0 of 7 feathers set"
 }
 
 test "a bird keeps still for someone who asks for less motion" {
-  tab = open_tab("/")
-  tab.set_frame_rate(4)
+  tab = open_page()
   tab.set_reduced_motion(true)
   wait(1500ms)
   expect shows_pose(tab, 3)
@@ -52,18 +52,15 @@ test "a finished bird stays finished, until it's started over" {
   tab.click("Copy a link to this puzzle")
   expect (tab.copied() else "").ends_with("/?bird=bee&no=1")
   tab.reload()
-  expect tab.is_visible("Every feather is in its place")
-  tab.click("Choose a bird")
-  tab.click("Start this one over")
-  tab.click("Start over")
+  expect is_finished(tab)
+  start_over(tab)
   expect drawn_feathers(tab) == "???????"
   tab.click("Choose a bird")
   expect tab.texts(css(".choice .badge")) == ["1 finished"]
 }
 
 test "the lineup flashes by the rule in every pose, and says so to a screen reader" {
-  tab = open_tab("/")
-  tab.set_frame_rate(4)
+  tab = open_page()
   for place, flashing in ["12", "123", "234", "345", "45"] {
     point_to(tab, flower_at(place + 1), retreat: 1.0)
     expect tab.texts(css(".lineup .flashing")).join("") == flashing

@@ -6,9 +6,10 @@ import ./scene/layout { flower_at }
 import ./scene/point { Point }
 import ./support/pixels { badge_look, color_at, drawn_feathers, has_warning, warned_poses }
 import ./support/player {
-  chosen_tilts, click_at, click_flower, layout_of, on_canvas, open_game, pick_count, point_to,
-  press_all, set_feather, shows_pose, solve_first_bird,
+  chosen_tilts, click_at, click_flower, layout_of, on_canvas, pick_count, point_to, press_all,
+  set_feather, shows_pose, solve_first_bird,
 }
+import ./support/visits { open_game }
 
 with test_tabs
 

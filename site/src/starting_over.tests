@@ -5,7 +5,9 @@ import ./journal { Journal }
 import ./rules/sheet { Mark }
 import ./rules/species { Bird }
 import ./rules/tilt_set { TiltSet }
-import ./support/player { chosen_tilts, open_game, set_feather, status }
+import ./support/player { ask_to_start_over, chosen_tilts, set_feather, status }
+import ./support/saves { saved_text, store_text }
+import ./support/visits { open_game }
 
 with test_tabs
 
@@ -17,21 +19,16 @@ fn open_with_three_set() -> BrowserTab {
   tab
 }
 
-fn ask(tab: BrowserTab) {
-  tab.click("Choose a bird")
-  tab.click("Start this one over")
-}
-
 test "starting over asks first, and is one step for Undo" {
   tab = open_with_three_set()
-  ask(tab)
+  ask_to_start_over(tab)
   expect tab.is_visible(question) and tab.is_focused("Keep my work")
   expect tab.is_visible("3 feathers are set. Starting over erases every tilt and note.")
   tab.press("escape")
   expect not tab.is_visible(question) and status(tab) == "3 of 7 feathers set"
   expect tab.is_focused("Choose a bird")
 
-  ask(tab)
+  ask_to_start_over(tab)
   tab.click("Start over")
   expect status(tab) == "0 of 7 feathers set"
   tab.click("Undo")
@@ -43,11 +40,11 @@ test "keeping the work changes nothing, and nor do the game's keys while the que
   tab = open_with_three_set()
   tab.click("Undo")
   tab.click("Hint")
-  (screen, saved) = (tab.screen(), tab.stored(:unsent, "feathers"))
+  (screen, saved) = (tab.screen(), saved_text(tab))
   for answer in ["escape", "enter"] {
-    ask(tab)
+    ask_to_start_over(tab)
     for key in ["3", "backspace", "ctrl+z", answer] { tab.press(key) }
-    expect tab.screen() == screen and tab.stored(:unsent, "feathers") == saved
+    expect tab.screen() == screen and saved_text(tab) == saved
   }
 
   tab.click("Redo")
@@ -59,18 +56,18 @@ test "keeping the work changes nothing, and nor do the game's keys while the que
 test "the question closes if another tab sets a feather" {
   tab = open_with_three_set()
   other = open_game()
-  ask(tab)
+  ask_to_start_over(tab)
   set_feather(other, 3, 3)
   expect not tab.is_visible(question)
   expect status(tab) == "4 of 7 feathers set" and status(other) == "4 of 7 feathers set"
-  ask(tab)
+  ask_to_start_over(tab)
   expect tab.has_text(css("dialog"), "4 feathers are set.")
 }
 
 test "the question stays if another tab only turns the head, or works on another bird" {
   tab = open_with_three_set()
   tab.reload()
-  ask(tab)
+  ask_to_start_over(tab)
   other = open_game()
   other.press("e")
   other.visit("/?bird=bee&no=2")
@@ -82,7 +79,7 @@ test "the question stays if another tab only turns the head, or works on another
 test "however another tab has changed the feathers, and even if it's unheard, nothing is erased" {
   set_time_limit(3m)
   tab = open_with_three_set()
-  shown = tab.stored(:unsent, "feathers")
+  shown = saved_text(tab)
   is_heard = each(true, false)
   for (feather, mark) in [
     (0, Mark {}),
@@ -95,10 +92,10 @@ test "however another tab has changed the feathers, and even if it's unheard, no
     entry.sheet.marks[feather] = mark
     changed = json.encode(Journal { entries: [entry] })
 
-    tab.store(:unsent, "feathers", shown)
-    ask(tab)
-    tab.store(:unsent, "feathers", changed, is_heard: is_heard)
+    store_text(tab, shown)
+    ask_to_start_over(tab)
+    store_text(tab, changed, is_heard: is_heard)
     if not is_heard { tab.click("Start over") }
-    expect not tab.is_visible(question) and tab.stored(:unsent, "feathers") == changed
+    expect not tab.is_visible(question) and saved_text(tab) == changed
   }
 }

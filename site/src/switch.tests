@@ -1,7 +1,8 @@
 // How the switch that hides the zeros is reached, saved and shared.
 import test_tabs { BrowserTab, css, open_tab, role }
-import ./support/player { open_game, press_all, status, switch_zeros, tally }
-import ./support/saves { earlier_save, saved_options, visit_with }
+import ./support/player { press_all, set_count, status, switch_zeros, tally }
+import ./support/saves { earlier_save, saved_options, saved_text, store_text, visit_with }
+import ./support/visits { begin, open_game }
 
 with test_tabs
 
@@ -23,7 +24,7 @@ test "work that was saved before there was a switch opens as it was, with the sw
   tab = visit_with(:unsent, earlier_save)
   expect not is_on(tab) and tab.count(css(".toast")) == 0
   expect tab.address() == "/?bird=costas&no=812" and saved_options(tab) == "4 2 5 3 1 4 2"
-  expect tab.attribute(css("progress"), "value") == "2"
+  expect set_count(tab) == "2"
 }
 
 test "the switch is shared between tabs and outlasts a reload, but a friend has their own" {
@@ -38,7 +39,7 @@ test "the switch is shared between tabs and outlasts a reload, but a friend has 
   expect first.address() == "/?bird=bee&no=1" and second.address() == "/?bird=bee&no=1"
 
   friend = open_tab(first.address(), browser: "friend")
-  friend.click("Set your first throat")
+  begin(friend)
   expect not is_on(friend)
 }
 
@@ -68,9 +69,9 @@ test "a tab that missed the switch catches up, and doesn't take a hint from befo
 test "switching doesn't overwrite a move that the tab has missed" {
   set_time_limit(2m)
   tab = open_game()
-  tab.store(:unsent, "feathers", earlier_save, is_heard: false)
+  store_text(tab, earlier_save, is_heard: false)
   switch_zeros(tab)
-  expect tab.stored(:unsent, "feathers") == earlier_save
+  expect saved_text(tab) == earlier_save
 }
 
 test "a setting that can't be read is off, and costs no work" {

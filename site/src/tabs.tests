@@ -1,24 +1,22 @@
 // What one tab's work may do to another's.
-import json
 import test_tabs { BrowserTab }
 import ./journal { Entry, Journal }
 import ./rules/sheet { Mark, Sheet }
 import ./rules/species { Bird }
 import ./rules/tilt_set { TiltSet }
 import ./support/player {
-  chosen_tilts, click_at, first_answer, first_bird, layout_of, open_game, pick_count, set_feather,
-  status, tally,
+  chosen_tilts, click_at, first_answer, first_bird, layout_of, pick_count, press_all, set_feather,
+  start_over, status, tally,
 }
-import ./support/saves { saved_journal, saved_options }
+import ./support/saves { saved_journal, saved_options, store_journal }
+import ./support/visits { open_game }
 
 with test_tabs
 
 test "starting over can still be undone after a friend's link is opened in another tab" {
   tab = open_game()
   set_feather(tab, 0, 4)
-  tab.click("Choose a bird")
-  tab.click("Start this one over")
-  tab.click("Start over")
+  start_over(tab)
   _ = open_game("/?bird=ruby&no=5")
   expect tab.is_enabled("Undo")
   tab.click("Undo")
@@ -39,7 +37,7 @@ fn run_errand(tab: BrowserTab, errand: Errand, is_heard: Bool) {
   }
 
   journal.put(entry)
-  tab.store(:unsent, "feathers", json.encode(journal), is_heard: is_heard)
+  store_journal(tab, journal, is_heard: is_heard)
 }
 
 test "Undo, Redo and a hint last until another tab changes this very sheet" {
@@ -93,11 +91,11 @@ test "nothing that's pressed changes work that the tab hasn't yet shown" {
   }
 
   for buttons in presses {
-    tab.store(:unsent, "feathers", json.encode(shown))
+    store_journal(tab, shown)
 
     // These leave a step to undo, and the sheet as it was.
-    for key in ["4", "4"] { tab.press(key) }
-    tab.store(:unsent, "feathers", json.encode(Journal { entries: [unseen] }), is_heard: false)
+    press_all(tab, "4 4")
+    store_journal(tab, Journal { entries: [unseen] }, is_heard: false)
     for button in buttons { tab.click(button) }
     expect saved_journal(tab).entry_for(first_bird).sheet == unseen.sheet
 
@@ -132,7 +130,7 @@ test "marking a row changes no feather that another tab marked unseen" {
 
   var unseen = Journal {}.entry_for(first_bird)
   unseen.sheet.marks[5] = mark
-  tab.store(:unsent, "feathers", json.encode(Journal { entries: [unseen] }), is_heard: false)
+  store_journal(tab, Journal { entries: [unseen] }, is_heard: false)
   tab.click("Flashes")
   expect saved_options(tab) == after
 }
@@ -142,7 +140,7 @@ test "a row is dropped when another tab finishes the throat" {
   pick_count(tab, "BDF")
   for sheet in [Sheet.filled_with(first_answer), Sheet.blank(7)] {
     entry = Entry { bird: first_bird, sheet }
-    tab.store(:unsent, "feathers", json.encode(Journal { entries: [entry] }))
+    store_journal(tab, Journal { entries: [entry] })
   }
 
   expect status(tab) == "0 of 7 feathers set" and tally(tab) == ""

@@ -5,10 +5,11 @@ import ./rules/tilt { Pose, all_poses }
 import ./support/digits { counts_in }
 import ./support/pixels { badge_look, color_at, warned_poses }
 import ./support/player {
-  chosen_tilts, click_flower, counts, held_tilts, layout_of, open_game, pick_count, press_all,
+  chosen_tilts, click_flower, counts, held_tilts, is_finished, layout_of, pick_count, press_all,
   shows_pose, spoken, status, switch_zeros, tally,
 }
-import ./support/saves { saved_options }
+import ./support/saves { saved_options, saved_text }
+import ./support/visits { open_game, visit }
 
 with test_tabs
 
@@ -42,8 +43,7 @@ test "the switch holds for whichever bird is open" {
   tab = open_game()
   switch_zeros(tab)
   for (species, number, shown) in [(Species.ruby, 3, 31), (:annas, 9, 30), (:fiery, 7, 44)] {
-    tab.visit("/?bird={species.name}&no={number}")
-    tab.set_frame_rate(4)
+    visit(tab, "/?bird={species.name}&no={number}")
     expect shown_in_all_poses(tab, species) == shown
   }
 }
@@ -104,7 +104,7 @@ test "hints finish the throat without the zeros, and it counts as finished once"
   set_time_limit(3m)
   tab = open_game()
   switch_zeros(tab)
-  while not tab.is_visible("Every feather is in its place") {
+  while not is_finished(tab) {
     tab.click("Hint")
 
     // These are the ways in which a hint cites a count of 0, and the bee has none left.
@@ -124,12 +124,12 @@ test "switching leaves the list open, and the play, the saved work, Undo and Red
   set_time_limit(2m)
   tab = open_game()
   press_all(tab, "4 right n 1 2 3 ctrl+z e e q r")
-  (work, selection) = (tab.stored(:unsent, "feathers"), spoken(tab))
+  (work, selection) = (saved_text(tab), spoken(tab))
   tab.click("Choose a bird")
   for notebook in ["??211 ??321 ??1··", "??211 ??321 ??100"] {
     tab.click("Hide the zeros")
     expect tab.is_visible("Close") and counts(tab) == notebook
-    expect tab.stored(:unsent, "feathers") == work and spoken(tab) == selection
+    expect saved_text(tab) == work and spoken(tab) == selection
     expect tally(tab) == "Count 1: 1 flashing, 0 undecided"
   }
 

@@ -1,6 +1,6 @@
 // What a player does to the page, and the words that they read on it. All the steps that the page's
 // tests share are in this folder.
-import test_tabs { BrowserTab, css, open_blank_tab }
+import test_tabs { BrowserTab, css }
 import ../rules/patch { Feather, Patch }
 import ../rules/species { Bird, Species, tiers_of }
 import ../rules/tilt { Pose, Tilt }
@@ -15,14 +15,6 @@ import ../scene/point { Point }
 pub const first_answer: List<Tilt> = [4, 2, 5, 3, 1, 4, 2]
 
 pub const first_bird = Bird { species: :bee, number: 1 }
-
-pub fn open_game(address: Str = "/") -> BrowserTab {
-  tab = open_blank_tab()
-  tab.visit(address)
-  tab.set_frame_rate(4)
-  if tab.is_visible("Set your first throat") { tab.click("Set your first throat") }
-  tab
-}
 
 pub fn layout_of(species: Species) -> Layout { Layout.of(Patch(tiers_of(species))) }
 
@@ -68,6 +60,21 @@ pub fn pick_count(tab: BrowserTab, name: Str) {
   click_at(tab, layout_of(:bee).badges[row else panic("there's no such row")])
 }
 
+pub fn choose_bird(tab: BrowserTab, target: Str) {
+  tab.click("Choose a bird")
+  tab.click(target)
+}
+
+pub fn ask_to_start_over(tab: BrowserTab) {
+  tab.click("Choose a bird")
+  tab.click("Start this one over")
+}
+
+pub fn start_over(tab: BrowserTab) {
+  ask_to_start_over(tab)
+  tab.click("Start over")
+}
+
 // Turns "Hide the zeros" on or off.
 pub fn switch_zeros(tab: BrowserTab) {
   for target in ["Choose a bird", "Hide the zeros", "Close"] { tab.click(target) }
@@ -77,7 +84,14 @@ pub fn solve_first_bird(tab: BrowserTab) {
   for feather, tilt in first_answer { set_feather(tab, feather, tilt) }
 }
 
+pub fn is_finished(tab: BrowserTab) -> Bool { tab.is_visible("Every feather is in its place") }
+
+pub fn bird_name(tab: BrowserTab) -> Text { tab.texts(css(".bird-name")).join("") }
+
 pub fn status(tab: BrowserTab) -> Text { tab.texts(css(".progress p")).join(" ") }
+
+// The progress bar has this even while a warning takes its place in the status.
+pub fn set_count(tab: BrowserTab) -> Text { tab.attribute(css("progress"), "value") else "" }
 
 // This is empty if no row is picked.
 pub fn tally(tab: BrowserTab) -> Text { tab.texts(css(".tally")).join("") }
@@ -95,6 +109,9 @@ pub fn chosen_tilts(tab: BrowserTab) -> List<Text> { tab.texts(css(".tilts [aria
 pub fn counts(tab: BrowserTab) -> Text {
   tab.texts(css(".count")).chunks(5).map(row => row.join("")).list().join(" ")
 }
+
+// The notebook has three counts for each pose that the head hasn't been turned to.
+pub fn unread_counts(tab: BrowserTab) -> Int { tab.count(css("[aria-label='Not read yet']")) }
 
 pub fn held_tilts(tab: BrowserTab, line: Int) -> List<Text> {
   tab.texts(css("tr[aria-rowindex='{line + 1}'] .held b"))

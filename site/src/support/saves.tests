@@ -1,8 +1,10 @@
 // Writes and reads what the browser has saved, behind the page's back.
+import json
 import test_tabs { BrowserTab, TabStorageArea, open_blank_tab }
 import ../journal { Journal, read_journal }
 import ../rules/sheet { Mark }
 import ./player { first_bird }
+import ./visits { visit }
 
 // The page wrote this while it still saved in :local. The first bee is finished, and Costa's no.
 // 812 has two tilts, a note and a second pose.
@@ -22,13 +24,23 @@ pub fn visit_with(area: TabStorageArea, saved: Str, address: Str = "/") -> Brows
   // A test can reach :unsent only through a page. The welcome saves nothing.
   if area == :unsent { tab.visit("/") }
   tab.store(area, "feathers", saved, is_heard: false)
-  tab.visit(address)
-  tab.set_frame_rate(4)
+  visit(tab, address)
   tab
 }
 
+// Saves as another tab would. A tab that's frozen doesn't hear of it.
+pub fn store_text(tab: BrowserTab, text: Str?, is_heard: Bool = true) {
+  tab.store(:unsent, "feathers", text, is_heard: is_heard)
+}
+
+pub fn store_journal(tab: BrowserTab, journal: Journal, is_heard: Bool = true) {
+  store_text(tab, json.encode(journal), is_heard: is_heard)
+}
+
+pub fn saved_text(tab: BrowserTab) -> Text? { tab.stored(:unsent, "feathers") }
+
 pub fn saved_journal(tab: BrowserTab) -> Journal {
-  text = tab.stored(:unsent, "feathers") else panic("the game has saved")
+  text = saved_text(tab) else panic("the game has saved")
   read_journal(text) else panic("the game saves what it can read")
 }
 

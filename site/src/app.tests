@@ -1,6 +1,6 @@
-import test_tabs { css }
-import ./support/pixels { drawn_feathers }
-import ./support/player { chosen_tilts, first_answer, is_finished, set_feather, status }
+// Finishing a throat, the warnings on the way, and play at random.
+import test_tabs
+import ./support/player { first_answer, is_finished, set_feather, status }
 import ./support/visits { open_game }
 
 with test_tabs
@@ -28,28 +28,6 @@ test "touching feathers that are three steps apart are pointed out" {
   set_feather(tab, 0, 5)
   set_feather(tab, 1, 2)
   expect status(tab) == "Touching feathers are over two steps apart."
-}
-
-test "notes don't set a feather" {
-  tab = open_game()
-  tab.click("Notes")
-  tab.click("Tilt 2")
-  tab.click("Tilt 5")
-  expect chosen_tilts(tab) == ["2", "5"] and status(tab) == "0 of 7 feathers set"
-  tab.click("Erase")
-  expect chosen_tilts(tab) == []
-}
-
-test "on a phone, the largest throat and the buttons that set it fit on one screen" {
-  tab = open_game("/?bird=fiery&no=1")
-  (width, height) = each((390, 740), (320, 568))
-  tab.resize(width, height)
-  tools = tab.bounding_box(css(".tools"))
-  expect tools.y + tools.height <= F64(height)
-  expect not tab.overflows_horizontally(css("html"))
-    and not tab.overflows_horizontally(css("aside"))
-  set_feather(tab, 36, 3, :fiery)
-  expect drawn_feathers(tab, :fiery) == "?".repeat(36) + "*"
 }
 
 test "nothing that a player does at random breaks the page" {

@@ -1,3 +1,4 @@
+// Playing by the keyboard.
 import test_tabs { BrowserTab, css }
 import ./support/player { is_finished, press_all, shows_pose, spoken, status }
 import ./support/visits { open_game }

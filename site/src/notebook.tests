@@ -1,3 +1,4 @@
+// The notebook, which writes down counts as the head turns to them.
 import test_tabs { becomes_true, css }
 import ./support/player {
   click_at, click_flower, counts, held_tilts, layout_of, set_feather, shows_pose, solve_first_bird,

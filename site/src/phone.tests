@@ -7,14 +7,12 @@ import ./rules/species { Bird }
 import ./scene/point { Point }
 import ./support/pixels { drawn_feathers }
 import ./support/player {
-  click_at, first_answer, layout_of, on_canvas, set_feather, spoken, status, tally,
+  click_at, first_answer, layout_of, on_canvas, set_feather, spoken, status, tally, tap_below_seven,
 }
 import ./support/saves { store_journal, visit_with }
-import ./support/visits { Phone, begin, open_page, open_phone }
+import ./support/visits { Phone, begin, open_game, open_page, open_phone, phone_sizes }
 
 with test_tabs
-
-const sizes: List<(Int, Int)> = [(390, 740), (320, 568)]
 
 // The part of the window that the largest throat takes up, with its counts.
 fn throat_box(tab: BrowserTab) -> BoundingBox {
@@ -62,16 +60,21 @@ fn is_caption_clear(tab: BrowserTab) -> Bool {
   true
 }
 
-// Taps this many pixels below the count 7 of fiery no. 3, which is the lowest on the right.
-fn tap_below_seven(tab: BrowserTab, pixels: F64) {
-  place = on_canvas(tab, layout_of(:fiery).badges[20])
-  tab.finger_down(css("canvas"), place.x, place.y + pixels)
-  tab.finger_up()
+test "on a phone, the largest throat and the buttons that set it fit on one screen" {
+  tab = open_game("/?bird=fiery&no=1")
+  (width, height) = each((390, 740), (320, 568))
+  tab.resize(width, height)
+  tools = tab.bounding_box(css(".tools"))
+  expect tools.y + tools.height <= F64(height)
+  expect not tab.overflows_horizontally(css("html"))
+    and not tab.overflows_horizontally(css("aside"))
+  set_feather(tab, 36, 3, :fiery)
+  expect drawn_feathers(tab, :fiery) == "?".repeat(36) + "*"
 }
 
 test "a hint is on screen with the throat that it explains, and then the tilts are" {
   set_time_limit(2m)
-  phone = open_phone(each(sizes), "/?bird=fiery&no=3")
+  phone = open_phone(each(phone_sizes), "/?bird=fiery&no=3")
   phone.tab.click("Hint")
   expect phone.shows_throat_with([".hint p", ".hint button"])
   phone.tab.click("Mark it")
@@ -80,7 +83,7 @@ test "a hint is on screen with the throat that it explains, and then the tilts a
 
 test "a warning is on screen with the throat and the tilts" {
   set_time_limit(2m)
-  phone = open_phone(each(sizes), "/?bird=fiery&no=3")
+  phone = open_phone(each(phone_sizes), "/?bird=fiery&no=3")
   for feather, tilt in [1, 5] { set_feather(phone.tab, feather, tilt, :fiery) }
   expect status(phone.tab) == "Touching feathers are over two steps apart."
   expect phone.shows_throat_with([".progress p", ".tilts button"])
@@ -88,10 +91,10 @@ test "a warning is on screen with the throat and the tilts" {
 
 test "the words about picking a flower are clear of the leaves and flowers" {
   set_time_limit(2m)
-  expect is_caption_clear(open_phone(each(sizes), "/?bird=fiery&no=3").tab)
+  expect is_caption_clear(open_phone(each(phone_sizes), "/?bird=fiery&no=3").tab)
 }
 
-const more_sizes = sizes + [(360, 640), (430, 932), (768, 1024)]
+const more_sizes = phone_sizes + [(360, 640), (430, 932), (768, 1024)]
 
 type Ending = marked | left | feather_picked
 
@@ -147,21 +150,12 @@ test "every caption has only sky behind it" {
 
 test "both notices leave the throat and the buttons clear" {
   set_time_limit(2m)
-  (width, height) = each(sizes)
+  (width, height) = each(phone_sizes)
   tab = visit_with(:local, `{"last_opened":{"species":"fiery","number":3},"entries":[7]}`, "/?no=1")
   tab.resize(width, height)
   phone = Phone { tab, width, height }
   expect tab.count(css(".toast")) == 2
   expect phone.shows_throat_with([".toast", ".progress p", ".tilts button", ".tools button"])
-}
-
-test "a tap that hits nothing picks a count within 22 pixels, whatever the bird's size" {
-  set_time_limit(2m)
-  tab = open_phone(each(sizes), "/?bird=fiery&no=3").tab
-  tap_below_seven(tab, 23.0)
-  expect tally(tab) == ""
-  tap_below_seven(tab, 21.0)
-  expect tally(tab) == "Count 7: 0 flashing, 7 undecided"
 }
 
 const marking_parts: List<Text> = [
@@ -188,7 +182,7 @@ test "a row is tallied and marked on screen with the whole throat, whose feather
 
 test "the switch that hides the zeros is on screen as the list opens, and a finger turns it" {
   set_time_limit(2m)
-  phone = open_phone(each(sizes), "/?bird=bee&no=1")
+  phone = open_phone(each(phone_sizes), "/?bird=bee&no=1")
   tab = phone.tab
   tab.tap("Choose a bird")
   wait(1s)

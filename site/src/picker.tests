@@ -1,6 +1,8 @@
+// The list of birds.
 import test_tabs { BrowserTab, css }
+import ./support/pixels { drawn_feathers }
 import ./support/player {
-  choose_bird, first_answer, press_all, set_feather, solve_first_bird, spoken, start_over,
+  choose_bird, first_answer, press_all, set_feather, solve_first_bird, spoken, start_over, status,
 }
 import ./support/visits { open_game }
 
@@ -15,6 +17,25 @@ test "work on a friend's bird can be found again after a look at another" {
   tab.click(css("dialog button", showing: "no. 812"))
   expect tab.address() == "/?bird=costas&no=812"
     and spoken(tab) == "Line 1, feather 1: tilt 3, flashing"
+}
+
+test "leaving a large bird for a small one doesn't keep a feather that isn't there" {
+  tab = open_game("/?bird=fiery&no=2")
+  set_feather(tab, 36, 3, :fiery)
+  choose_bird(tab, "Bee hummingbird")
+  tab.click("Tilt 4")
+  expect drawn_feathers(tab) == "*??????"
+}
+
+test "a finished bird is counted once, and the next of its species is offered" {
+  tab = open_game()
+  solve_first_bird(tab)
+  tab.click("Choose a bird")
+  expect tab.texts(css(".choice"))[0]
+    == "Bee hummingbird First steps · 7 feathers · no. 2 1 finished"
+  expect tab.count(css(".choice .badge")) == 1
+  tab.click("Bee hummingbird")
+  expect tab.address() == "/?bird=bee&no=2" and status(tab) == "0 of 7 feathers set"
 }
 
 // Each bird that the list leads to, as in "Bee no. 1".

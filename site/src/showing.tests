@@ -1,3 +1,4 @@
+// A bird on show: the welcome, and the end of a puzzle.
 import test_tabs { css, wait }
 import ./scene/layout { flower_at }
 import ./support/pixels { drawn_feathers }

@@ -5,7 +5,7 @@ import ./journal { Journal }
 import ./rules/sheet { Mark }
 import ./rules/species { Bird }
 import ./rules/tilt_set { TiltSet }
-import ./support/player { ask_to_start_over, chosen_tilts, set_feather, status }
+import ./support/player { ask_to_start_over, chosen_tilts, set_feather, start_over, status }
 import ./support/saves { saved_text, store_text }
 import ./support/visits { open_game }
 
@@ -17,6 +17,16 @@ fn open_with_three_set() -> BrowserTab {
   tab = open_game()
   for feather, tilt in [4, 2, 5] { set_feather(tab, feather, tilt) }
   tab
+}
+
+test "starting over can be undone" {
+  tab = open_game()
+  set_feather(tab, 0, 4)
+  set_feather(tab, 1, 2)
+  start_over(tab)
+  expect status(tab) == "0 of 7 feathers set"
+  tab.click("Undo")
+  expect status(tab) == "2 of 7 feathers set"
 }
 
 test "starting over asks first, and is one step for Undo" {

@@ -4,14 +4,52 @@ import ./journal { Entry, Journal }
 import ./rules/sheet { Mark, Sheet }
 import ./rules/species { Bird }
 import ./rules/tilt_set { TiltSet }
+import ./support/pixels { drawn_feathers }
 import ./support/player {
-  chosen_tilts, click_at, first_answer, first_bird, layout_of, pick_count, press_all, set_feather,
-  start_over, status, tally,
+  bird_name, choose_bird, chosen_tilts, click_at, first_answer, first_bird, layout_of, pick_count,
+  press_all, set_feather, start_over, status, tally,
 }
-import ./support/saves { saved_journal, saved_options, store_journal }
+import ./support/saves { saved_journal, saved_options, store_journal, store_text }
 import ./support/visits { open_game }
 
 with test_tabs
+
+test "two tabs share their work, and Undo in one doesn't erase the other's" {
+  (first, second) = (open_game(), open_game())
+  set_feather(first, 0, 4)
+  set_feather(second, 1, 2)
+  expect status(first) == "2 of 7 feathers set" and first.is_disabled("Undo")
+
+  choose_bird(second, "Anna’s hummingbird")
+  set_feather(first, 2, 5)
+  second.click("Tilt 3")
+  expect status(first) == "3 of 7 feathers set" and bird_name(second) == "Anna’s hummingbird no. 1"
+}
+
+test "a tab that slept through another's work on its bird doesn't erase it" {
+  set_time_limit(2m)
+  tab = open_game()
+  for tilt in [4, 3] { tab.click("Tilt {tilt}") }
+  tab.click("Undo")
+
+  // This selects the second feather.
+  tab.click("Hint")
+  others = `{"last_opened":{"species":"bee","number":1},"entries":[{`
+    + `"bird":{"species":"bee","number":1},"sheet":{"marks":[{},{},{},{},{},{},{"tilt":2}]}}]}`
+
+  store_text(tab, others, is_heard: false)
+  (button, looks) = each(
+    ("Pose 5", "??????*"),
+    ("Tilt 2", "?*????*"),
+    ("Undo", "??????*"),
+    ("Redo", "??????*"),
+    ("Mark it", "??????*"),
+  )
+
+  tab.click(button)
+  tab.reload()
+  expect drawn_feathers(tab) == looks
+}
 
 test "starting over can still be undone after a friend's link is opened in another tab" {
   tab = open_game()

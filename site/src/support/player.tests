@@ -60,6 +60,13 @@ pub fn pick_count(tab: BrowserTab, name: Str) {
   click_at(tab, layout_of(:bee).badges[row else panic("there's no such row")])
 }
 
+// Taps this many pixels below the count 7 of fiery no. 3, which is the lowest on the right.
+pub fn tap_below_seven(tab: BrowserTab, pixels: F64) {
+  place = on_canvas(tab, layout_of(:fiery).badges[20])
+  tab.finger_down(css("canvas"), place.x, place.y + pixels)
+  tab.finger_up()
+}
+
 pub fn choose_bird(tab: BrowserTab, target: Str) {
   tab.click("Choose a bird")
   tab.click(target)

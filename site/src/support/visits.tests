@@ -3,6 +3,8 @@ import test_tabs { BrowserTab, open_blank_tab }
 
 pub data Phone { tab: BrowserTab, width: Int, height: Int }
 
+pub const phone_sizes: List<(Int, Int)> = [(390, 740), (320, 568)]
+
 // Every frame has to be drawn while a test waits, so fewer of them make it quicker.
 pub fn visit(tab: BrowserTab, address: Str) {
   tab.visit(address)

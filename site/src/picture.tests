@@ -1,13 +1,12 @@
-import test_tabs { BrowserTab, css, wait }
+// How the feathers and the overlay are drawn. Their digits are read in numbers.tests.
+import test_tabs { BrowserTab, wait }
 import ./paint/overlay { loop_color_of }
 import ./rules/patch { Patch }
 import ./rules/species { tiers_of }
-import ./scene/layout { flower_at }
 import ./scene/point { Point }
 import ./support/pixels { badge_look, color_at, drawn_feathers, has_warning, warned_poses }
 import ./support/player {
-  chosen_tilts, click_at, click_flower, layout_of, on_canvas, pick_count, point_to, press_all,
-  set_feather, shows_pose, solve_first_bird,
+  click_at, click_flower, layout_of, pick_count, press_all, set_feather, shows_pose,
 }
 import ./support/visits { open_game }
 
@@ -35,76 +34,6 @@ test "an unset feather glints if all of its notes flash, and is dimmed if none d
   }
 }
 
-test "in play the head follows a drag, but not a pointer that's only passing" {
-  tab = open_game()
-  point_to(tab, flower_at(1))
-  expect shows_pose(tab, 3)
-
-  set_feather(tab, 0, 4)
-  point_to(tab, layout_of(:bee).feathers[3])
-  tab.pointer_down()
-  point_to(tab, Point { x: 250.0, y: 640.0 })
-  expect shows_pose(tab, 5)
-  point_to(tab, layout_of(:bee).feathers[2])
-  tab.pointer_up()
-  expect shows_pose(tab, 2) and chosen_tilts(tab) == ["4"]
-}
-
-// The browser's menu takes the button's release, so the page never hears of that.
-test "the head holds still after a press that opens the browser's menu" {
-  tab = open_game()
-  point_to(tab, layout_of(:bee).feathers[3])
-  tab.pointer_down()
-  tab.fire_event(css("canvas"), "contextmenu")
-  point_to(tab, flower_at(1))
-  expect shows_pose(tab, 3)
-}
-
-type Ending = release | release_outside | menu
-
-test "however a drag ends, the head stops following, and the next click works" {
-  set_time_limit(2m)
-  tab = open_game()
-  for place, ending in Ending.all {
-    point_to(tab, layout_of(:bee).feathers[3])
-    tab.pointer_down()
-    point_to(tab, Point { x: 250.0, y: 640.0 })
-    match ending {
-      :release => tab.pointer_up()
-      :release_outside => {
-        tab.point_at(css("canvas"), tab.bounding_box(css("canvas")).width + 10.0, 400.0)
-        tab.pointer_up()
-      }
-      :menu => tab.fire_event(css("canvas"), "contextmenu")
-    }
-
-    point_to(tab, flower_at(1))
-    expect shows_pose(tab, 5)
-    if ending == :menu { tab.pointer_up() }
-    click_flower(tab, place + 2)
-    expect shows_pose(tab, place + 2)
-  }
-}
-
-test "a touch that's interrupted selects nothing, and the next one works" {
-  tab = open_game()
-  set_feather(tab, 0, 4)
-  place = on_canvas(tab, layout_of(:bee).feathers[4])
-  tab.finger_down(css("canvas"), place.x, place.y)
-  tab.cancel_touch()
-  expect chosen_tilts(tab) == ["4"]
-  tab.finger_down(css("canvas"), place.x, place.y)
-  tab.finger_up()
-  expect chosen_tilts(tab) == [] and shows_pose(tab, 3)
-}
-
-test "clicking a count selects the first feather of its row" {
-  tab = open_game()
-  click_at(tab, layout_of(:bee).badges[8])
-  tab.click("Tilt 2")
-  expect drawn_feathers(tab) == "??????*"
-}
-
 test "a badge goes dark when its count is met, and red when it can't be" {
   tab = open_game()
   set_feather(tab, 0, 4)
@@ -113,15 +42,6 @@ test "a badge goes dark when its count is met, and red when it can't be" {
   expect badge_look(tab, 0) == "met"
   tab.click("Tilt 5")
   expect badge_look(tab, 0) == "broken"
-}
-
-test "a finished throat follows the pointer, and flashes by the same rule" {
-  tab = open_game()
-  solve_first_bird(tab)
-  point_to(tab, flower_at(1), retreat: 1.0)
-  expect drawn_feathers(tab, retreat: 1.0) == ".*..*.*"
-  point_to(tab, flower_at(4), retreat: 1.0)
-  expect drawn_feathers(tab, retreat: 1.0) == "*.**.*."
 }
 
 test "warnings are drawn between feathers that clash, and on the flowers of broken counts" {

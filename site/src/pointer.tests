@@ -1,16 +1,17 @@
-// What a press on the picture does in play: a click, a turn of the head, or nothing.
+// What a press on the picture does: a click, a turn of the head, or nothing.
 import math { pi, tau }
 import random
 import test_tabs { BrowserTab, css }
 import ./rules/tilt { all_poses }
 import ./scene/layout { flower_at }
 import ./scene/point { Point, mix }
+import ./support/pixels { drawn_feathers }
 import ./support/player {
-  click_flower, counts, layout_of, on_canvas, press_all, shows_pose, spoken, status, tally,
-  unread_counts,
+  chosen_tilts, click_at, click_flower, counts, layout_of, on_canvas, point_to, press_all,
+  set_feather, shows_pose, solve_first_bird, spoken, status, tally, tap_below_seven, unread_counts,
 }
 import ./support/saves { saved_options }
-import ./support/visits { blank_phone, open_game, open_phone }
+import ./support/visits { blank_phone, open_game, open_phone, phone_sizes }
 
 with test_tabs
 
@@ -35,6 +36,76 @@ fn stroke(tab: BrowserTab, device: Device, start: Point, offsets: [Point]) {
       tab.finger_up()
     }
   }
+}
+
+test "clicking a count selects the first feather of its row" {
+  tab = open_game()
+  click_at(tab, layout_of(:bee).badges[8])
+  tab.click("Tilt 2")
+  expect drawn_feathers(tab) == "??????*"
+}
+
+test "in play the head follows a drag, but not a pointer that's only passing" {
+  tab = open_game()
+  point_to(tab, flower_at(1))
+  expect shows_pose(tab, 3)
+
+  set_feather(tab, 0, 4)
+  point_to(tab, layout_of(:bee).feathers[3])
+  tab.pointer_down()
+  point_to(tab, Point { x: 250.0, y: 640.0 })
+  expect shows_pose(tab, 5)
+  point_to(tab, layout_of(:bee).feathers[2])
+  tab.pointer_up()
+  expect shows_pose(tab, 2) and chosen_tilts(tab) == ["4"]
+}
+
+// The browser's menu takes the button's release, so the page never hears of that.
+test "the head holds still after a press that opens the browser's menu" {
+  tab = open_game()
+  point_to(tab, layout_of(:bee).feathers[3])
+  tab.pointer_down()
+  tab.fire_event(css("canvas"), "contextmenu")
+  point_to(tab, flower_at(1))
+  expect shows_pose(tab, 3)
+}
+
+type Ending = release | release_outside | menu
+
+test "however a drag ends, the head stops following, and the next click works" {
+  set_time_limit(2m)
+  tab = open_game()
+  for place, ending in Ending.all {
+    point_to(tab, layout_of(:bee).feathers[3])
+    tab.pointer_down()
+    point_to(tab, Point { x: 250.0, y: 640.0 })
+    match ending {
+      :release => tab.pointer_up()
+      :release_outside => {
+        tab.point_at(css("canvas"), tab.bounding_box(css("canvas")).width + 10.0, 400.0)
+        tab.pointer_up()
+      }
+      :menu => tab.fire_event(css("canvas"), "contextmenu")
+    }
+
+    point_to(tab, flower_at(1))
+    expect shows_pose(tab, 5)
+    if ending == :menu { tab.pointer_up() }
+    click_flower(tab, place + 2)
+    expect shows_pose(tab, place + 2)
+  }
+}
+
+test "a touch that's interrupted selects nothing, and the next one works" {
+  tab = open_game()
+  set_feather(tab, 0, 4)
+  place = on_canvas(tab, layout_of(:bee).feathers[4])
+  tab.finger_down(css("canvas"), place.x, place.y)
+  tab.cancel_touch()
+  expect chosen_tilts(tab) == ["4"]
+  tab.finger_down(css("canvas"), place.x, place.y)
+  tab.finger_up()
+  expect chosen_tilts(tab) == [] and shows_pose(tab, 3)
 }
 
 test "a swipe up the picture scrolls the page, and Black then marks for the same pose" {
@@ -87,6 +158,24 @@ test "a click that slips 9 pixels picks its feather, and a drag straight down do
 
   stroke(tab, :mouse, start, [Point { y: 40.0 }])
   expect spoken(tab) == "Line 4, feather 6: not set" and shows_pose(tab, 3)
+}
+
+test "a tap that hits nothing picks a count within 22 pixels, whatever the bird's size" {
+  set_time_limit(2m)
+  tab = open_phone(each(phone_sizes), "/?bird=fiery&no=3").tab
+  tap_below_seven(tab, 23.0)
+  expect tally(tab) == ""
+  tap_below_seven(tab, 21.0)
+  expect tally(tab) == "Count 7: 0 flashing, 7 undecided"
+}
+
+test "a finished throat follows the pointer, and flashes by the same rule" {
+  tab = open_game()
+  solve_first_bird(tab)
+  point_to(tab, flower_at(1), retreat: 1.0)
+  expect drawn_feathers(tab, retreat: 1.0) == ".*..*.*"
+  point_to(tab, flower_at(4), retreat: 1.0)
+  expect drawn_feathers(tab, retreat: 1.0) == "*.**.*."
 }
 
 test "the welcome follows a finger, which can still scroll the page" {

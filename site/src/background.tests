@@ -1,4 +1,4 @@
-// What a tab shows after a time in which it couldn't be seen.
+// What a tab shows after a time in the background.
 import test_tabs { BrowserTab, TestColor, open_blank_tab, wait }
 import ./journal { Entry, Journal }
 import ./rules/sheet { Mark, Sheet }

@@ -1,4 +1,4 @@
-// What the page says of the address that it was opened at.
+// Which bird the address opens, and what the page says of a bad link.
 import test_tabs
 import ./support/player { bird_name }
 import ./support/visits { begin, open_game, open_page }
@@ -6,6 +6,15 @@ import ./support/visits { begin, open_game, open_page }
 with test_tabs
 
 const notice = "That link doesn’t name a bird."
+
+test "an address chooses the bird, unless it makes no sense" {
+  tab = open_game("/?bird=costas&no=812")
+  expect bird_name(tab) == "Costa’s hummingbird no. 812"
+  for address in ["/?bird=dodo&no=1", "/?bird=ruby&no=0", "/?bird=ruby&no=x", "/?bird=ruby"] {
+    tab.visit(address)
+    expect bird_name(tab) == "Costa’s hummingbird no. 812"
+  }
+}
 
 test "a link that names no bird says so, and opens the last one" {
   set_time_limit(2m)

@@ -1,8 +1,9 @@
 // What a hint says and marks, and when it goes.
 import test_tabs { css }
+import ./support/pixels { outline_of, threaded }
 import ./support/player {
-  choose_bird, chosen_tilts, click_at, is_finished, layout_of, press_all, set_feather, shows_pose,
-  spoken, status, unread_counts,
+  bird_name, choose_bird, chosen_tilts, click_at, is_finished, layout_of, press_all, set_feather,
+  shows_pose, spoken, status, unread_counts,
 }
 import ./support/saves { saved_options }
 import ./support/visits { open_game }
@@ -119,4 +120,30 @@ test "Erase brings back a lone note that a hint turned into a tilt" {
   expect spoken(tab) == "Line 1, feather 1: tilt 4, flashing"
   tab.click("Erase")
   expect spoken(tab) == "Line 1, feather 1: noted as 4, flashing"
+}
+
+test "a hint from a touching feather dashes it and has no thread, and hints finish the hardest bird" {
+  set_time_limit(4m)
+  tab = open_game("/?bird=fiery&no=1")
+
+  // A thread is then wide enough to fill a pixel.
+  tab.resize(1280, 800, pixel_ratio: 2.0)
+  for _ in 0..11 {
+    tab.click("Hint")
+    tab.click("Mark it")
+  }
+
+  expect threaded(tab, :fiery).size == 3 and outline_of(tab, :fiery, 5) != "dashed"
+  tab.click("Hint")
+  expect tab.texts(css(".hint p")) == [
+    "The dashed feather is tilt 4 or 5, and those that touch it are within two steps. So the outlined feather must be tilt 2.",
+  ]
+
+  expect threaded(tab, :fiery) == []
+  expect outline_of(tab, :fiery, 1) == "solid" and outline_of(tab, :fiery, 5) == "dashed"
+  while not is_finished(tab) { press_all(tab, "enter h") }
+  expect tab.texts(css(".finished button"))
+    == ["Another like this one", "Copy a link to this puzzle"]
+  tab.click("Another like this one")
+  expect bird_name(tab) == "Fiery-throated hummingbird no. 2"
 }

@@ -2,9 +2,10 @@
 import test_tabs { BrowserTab, css }
 import ./support/pixels { drawn_feathers }
 import ./support/player {
-  choose_bird, first_answer, press_all, set_feather, solve_first_bird, spoken, start_over, status,
+  bird_name, choose_bird, first_answer, press_all, set_feather, shows_pose, solve_first_bird,
+  spoken, start_over, status, tally,
 }
-import ./support/visits { open_game }
+import ./support/visits { begin, open_game, open_page, visit }
 
 with test_tabs
 
@@ -79,6 +80,56 @@ test "the list leads once to every bird that has unfinished work, and to no fini
   expect offered(tab) == (usual + ["Bee no. 1", "Bee no. 7", "Bee no. 8"]).sorted()
   set_feather(tab, 6, 2)
   expect offered(tab) == (usual + ["Bee no. 7", "Bee no. 8"]).sorted()
+}
+
+test "choosing the open bird leaves play as it was, and choosing another starts play afresh" {
+  set_time_limit(2m)
+
+  // Back leads here at the end, since no choice adds a step to it.
+  tab = open_page("/?bird=annas&no=4")
+  visit(tab, "/?bird=bee&no=1")
+  begin(tab)
+  press_all(tab, "4 right e n r")
+  choose_bird(tab, "Bee hummingbird")
+  expect shows_pose(tab, 4) and spoken(tab) == "Line 1, feather 2: not set"
+  expect tab.attribute("Notes", "aria-pressed") == "true" and tab.is_enabled("Undo")
+  expect tally(tab) == "Count 1: 1 flashing, 1 undecided"
+
+  choose_bird(tab, "Ruby-throated hummingbird")
+  choose_bird(tab, "Bee hummingbird")
+  expect shows_pose(tab, 3) and spoken(tab) == "Line 1, feather 1: tilt 4, flashing"
+  expect tab.attribute("Notes", "aria-pressed") == "false" and tab.is_disabled("Undo")
+  expect tally(tab) == ""
+  tab.back()
+  expect bird_name(tab) == "Anna’s hummingbird no. 4"
+}
+
+// The numbers of the birds that are "Also under way", as the first bee's list has them.
+fn also_under_way(tab: BrowserTab) -> List<Text> {
+  visit(tab, "/?bird=bee&no=1")
+  tab.click("Choose a bird")
+  tab.texts(css("h3 + .choices small")).map(words => words.cut_last(' ').1 else "")
+}
+
+test "work that's under way is listed by its latest change, and even a note can be started over" {
+  set_time_limit(2m)
+  tab = open_game()
+  for (bird, keys) in [("bee&no=7", "3"), ("ruby&no=5", "n 3"), ("costas&no=812", "3")] {
+    visit(tab, "/?bird={bird}")
+    press_all(tab, keys)
+  }
+
+  expect also_under_way(tab) == ["812", "5", "7"] and tab.is_disabled("Start this one over")
+  visit(tab, "/?bird=bee&no=7")
+  expect also_under_way(tab) == ["812", "5", "7"]
+  visit(tab, "/?bird=bee&no=7")
+  press_all(tab, "right 3")
+  expect also_under_way(tab) == ["7", "812", "5"]
+
+  tab.click("Close")
+  press_all(tab, "n 3")
+  tab.click("Choose a bird")
+  expect tab.is_enabled("Start this one over")
 }
 
 // The hues of the swatch at this place in the list.

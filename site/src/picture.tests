@@ -1,14 +1,15 @@
-// How the feathers and the overlay are drawn. Their digits are read in numbers.tests.
-import test_tabs { BrowserTab, wait }
+// How the feathers, the overlay and the caption show. Digits are read in numbers.tests.
+import test_tabs { BrowserTab, css, wait }
 import ./paint/overlay { loop_color_of }
 import ./rules/patch { Patch }
 import ./rules/species { tiers_of }
 import ./scene/point { Point }
-import ./support/pixels { badge_look, color_at, drawn_feathers, has_warning, warned_poses }
+import ./support/pixels { badge_look, color_at, drawn_feathers, has_warning, hex_of, warned_poses }
 import ./support/player {
   click_at, click_flower, layout_of, pick_count, press_all, set_feather, shows_pose,
+  solve_first_bird,
 }
-import ./support/visits { open_game }
+import ./support/visits { open_game, visit }
 
 with test_tabs
 
@@ -91,8 +92,7 @@ fn looped(tab: BrowserTab) -> List<Int> {
     // A count or the outline may cover part of a side.
     has_sides = [-0.5, 0.5].all(side => [0.0, 0.5, 1.0].any(part => {
       offset = Point { x: -along.y, y: along.x } * side * layout.pitch
-      color = color_at(tab, before.toward(end, part) + offset)
-      "#{color.r.hex(2)}{color.g.hex(2)}{color.b.hex(2)}" == loop_color_of(row.direction)
+      hex_of(color_at(tab, before.toward(end, part) + offset)) == loop_color_of(row.direction)
     }))
 
     if has_sides { found.push(position) }
@@ -113,4 +113,20 @@ test "a picked row has a loop round it, and the only thread" {
   expect looped(tab) == [] and beaded(tab) == [0, 1, 3, 4, 5]
   tab.press("r")
   expect looped(tab) == [0] and beaded(tab) == [0, 1]
+}
+
+test "the caption asks for each bird's first turn, and says what a finished bird does" {
+  set_time_limit(2m)
+  tab = open_game()
+  caption = css(".caption")
+  expect tab.texts(caption) == ["Pick a flower to turn the head."]
+  tab.press("e")
+  expect tab.texts(caption) == []
+  tab.press("q")
+  tab.reload()
+  expect tab.texts(caption) == []
+  solve_first_bird(tab)
+  expect tab.texts(caption) == ["The head follows your pointer."]
+  visit(tab, "/?bird=bee&no=2")
+  expect tab.texts(caption) == ["Pick a flower to turn the head."]
 }

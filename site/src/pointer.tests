@@ -3,7 +3,7 @@ import math { pi, tau }
 import random
 import test_tabs { BrowserTab, css }
 import ./rules/tilt { all_poses }
-import ./scene/layout { flower_at }
+import ./scene/layout { flower_at, throat_center }
 import ./scene/point { Point, mix }
 import ./support/pixels { drawn_feathers }
 import ./support/player {
@@ -43,6 +43,24 @@ test "clicking a count selects the first feather of its row" {
   click_at(tab, layout_of(:bee).badges[8])
   tab.click("Tilt 2")
   expect drawn_feathers(tab) == "??????*"
+}
+
+fn is_hand_over(tab: BrowserTab, point: Point, retreat: F64 = 0.0) -> Bool {
+  point_to(tab, point, retreat)
+  tab.count(css("canvas.pointing")) == 1
+}
+
+test "the pointer is a hand over what can be picked, and nothing can be on a finished bird" {
+  set_time_limit(2m)
+  tab = open_game()
+  layout = layout_of(:bee)
+  sky = Point { x: -290.0, y: 330.0 }
+  for target in [layout.feathers[3], layout.badges[0], flower_at(2)] {
+    expect is_hand_over(tab, target) and not is_hand_over(tab, sky)
+  }
+
+  solve_first_bird(tab)
+  expect not is_hand_over(tab, layout.feathers[3], retreat: 1.0)
 }
 
 test "in play the head follows a drag, but not a pointer that's only passing" {
@@ -143,6 +161,22 @@ test "two fingers that spread on the throat turn nothing, and one that's dragged
   expect shows_pose(tab, 5) and not is_scrolled(tab)
   stroke(tab, :finger, Point { x: 340.0, y: 320.0 }, [Point { x: -280.0, y: -30.0 }])
   expect shows_pose(tab, 1) and not is_scrolled(tab)
+}
+
+test "a second finger ends a drag, whose turn stays, and the next tap works" {
+  set_time_limit(2m)
+  tab = open_phone((390, 664), "/?bird=bee&no=1", is_still: true).tab
+  middle = on_canvas(tab, throat_center)
+  tab.finger_down(css("canvas"), middle.x, middle.y)
+  tab.finger_move(css("canvas"), 340.0, middle.y)
+  expect shows_pose(tab, 5)
+  tab.finger_down(css("canvas"), 120.0, 200.0, finger: 2)
+  tab.finger_up(finger: 2)
+  tab.finger_move(css("canvas"), 50.0, middle.y)
+  tab.finger_up()
+  expect shows_pose(tab, 5) and has_picked_nothing(tab)
+  stroke(tab, :finger, on_canvas(tab, layout_of(:bee).feathers[4]), [])
+  expect spoken(tab) == "Line 2, feather 3: not set"
 }
 
 test "a click that slips 9 pixels picks its feather, and a drag straight down does nothing" {

@@ -33,6 +33,18 @@ test "the game goes on if nothing can be saved" {
   expect status(tab) == "2 of 7 feathers set"
 }
 
+test "a move that couldn't be saved is reported, and is saved with the next once there's room" {
+  tab = open_game()
+  tab.set_storage_full(true)
+  tab.press("4")
+  expect status(tab) == "1 of 7 feathers set"
+  expect tab.is_visible("Your changes couldn't be saved on this device.")
+  tab.set_storage_full(false)
+  press_all(tab, "right 2")
+  tab.reload()
+  expect status(tab) == "2 of 7 feathers set"
+}
+
 fn erase_two_feathers(tab: BrowserTab) { press_all(tab, "backspace right backspace") }
 
 test "all that an earlier version saved is there, before and after it's saved afresh" {
@@ -180,4 +192,21 @@ test "text that can't be read at all is still there after a save" {
   begin(tab)
   tab.press("4")
   expect tab.stored(area, key) == damaged_texts[1]
+}
+
+test "the notice of lost work and that of a bad link are dismissed apart, and only one comes back" {
+  set_time_limit(2m)
+  link_notice = "That link doesn’t name a bird."
+  (place, first, second) =
+    each(("first", link_notice, loss_notice), ("last", loss_notice, link_notice))
+  tab = visit_with(:local, damaged_texts[1], "/?bird=dodo&no=1")
+  begin(tab)
+  expect tab.is_visible(first) and tab.is_visible(second)
+  tab.click(css(".toast:{place}-of-type button", text: "OK"))
+  expect not tab.is_visible(first) and tab.is_visible(second)
+  tab.click("OK")
+  tab.press("e")
+  expect shows_pose(tab, 4) and not tab.is_visible(first) and not tab.is_visible(second)
+  tab.reload()
+  expect tab.is_visible(loss_notice) and not tab.is_visible(link_notice)
 }

@@ -4,6 +4,7 @@
 import assert from "node:assert/strict";
 import { test } from "node:test";
 import { startBrowser } from "./support/chromium.mjs";
+import { openGame } from "./support/player.mjs";
 
 // Keeps every canvas that the page draws on, even those that it never shows.
 const listCanvases = `window.canvases = new Set();
@@ -19,8 +20,7 @@ test("the picture is whole after any one of the page's canvases comes back blank
   const browser = await startBrowser(context);
   await browser.send("Page.enable");
   await browser.send("Page.addScriptToEvaluateOnNewDocument", { source: listCanvases });
-  await browser.visit("/?bird=fiery&no=3");
-  await browser.click("Set your first throat");
+  await openGame(browser, "/?bird=fiery&no=3");
 
   // A turn makes the page draw again, from whatever it has kept.
   async function pictureAfterTurns() {

@@ -4,11 +4,11 @@ import assert from "node:assert/strict";
 import { test } from "node:test";
 import { setTimeout as sleep } from "node:timers/promises";
 import { startBrowser } from "./support/chromium.mjs";
+import { openGame, openList, solveFirstBee } from "./support/player.mjs";
 
 test("a feather that was set 8 seconds before a crash is there on the next visit", async (context) => {
   const browser = await startBrowser(context);
-  await browser.visit("/");
-  await browser.click("Set your first throat");
+  await openGame(browser);
 
   // Chromium writes a site's first save to disk after 5 seconds, and later ones much less often.
   await sleep(6000);
@@ -21,11 +21,10 @@ test("a feather that was set 8 seconds before a crash is there on the next visit
 
 test("the zeros are still hidden after a crash", async (context) => {
   const browser = await startBrowser(context);
-  await browser.visit("/");
-  await browser.click("Set your first throat");
+  await openGame(browser);
   await browser.press("3");
   await browser.shows("A count in pose 2 can’t be met.");
-  await browser.click("hummingbird");
+  await openList(browser);
   await browser.shows("Hide the zeros");
   await browser.evaluate(`document.querySelector("[role=switch]").click()`);
   await browser.crash();
@@ -49,12 +48,9 @@ const wrongStart = { bird: firstBee, sheet: { marks: [{ tilt: 1 }, {}, {}, {}, {
 
 // Each of these ends with the first bee open, and its first feather selected.
 const pasts = {
-  "a first visit": async (browser) => {
-    await browser.visit("/");
-    await browser.click("Set your first throat");
-  },
+  "a first visit": openGame,
   "a later visit": async (browser) => {
-    await pasts["a first visit"](browser);
+    await openGame(browser);
     await browser.press("1");
     await browser.quit();
     await browser.start();
@@ -74,7 +70,7 @@ const pasts = {
 
 // All that the page says of the open bird, and then of every other.
 async function everything(browser) {
-  await browser.click("hummingbird");
+  await openList(browser);
   const text = await browser.shows("Choose a bird");
   await browser.click("Close");
   return text;
@@ -85,8 +81,7 @@ for (const [past, begin] of Object.entries(pasts)) {
     const browser = await startBrowser(context);
     await begin(browser);
     await browser.shows("Line 1, feather 1");
-    await browser.press("4 ArrowRight 2 ArrowDown 1 ArrowLeft 3 ArrowLeft 5 ArrowDown 4 ArrowRight 2");
-    await browser.shows("Every feather is in its place");
+    await solveFirstBee(browser);
 
     // A bird that's under way, and then a note, a tilt and a pose on the last one opened.
     await browser.visit("/?bird=costas&no=812");

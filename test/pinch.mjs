@@ -3,14 +3,14 @@
 import assert from "node:assert/strict";
 import { test } from "node:test";
 import { startBrowser } from "./support/chromium.mjs";
+import { openGame } from "./support/player.mjs";
 
 test("two fingers that spread on the throat zoom the page, and turn nothing", async (context) => {
   const browser = await startBrowser(context);
   const phone = { width: 390, height: 664, deviceScaleFactor: 1, mobile: true };
   await browser.send("Emulation.setDeviceMetricsOverride", phone);
   await browser.send("Emulation.setTouchEmulationEnabled", { enabled: true, maxTouchPoints: 2 });
-  await browser.visit("/?bird=bee&no=1");
-  await browser.click("Set your first throat");
+  await openGame(browser, "/?bird=bee&no=1");
   const before = await browser.shows("In pose 3");
 
   for (let reach = 30; reach <= 150; reach += 10) {

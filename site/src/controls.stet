@@ -75,7 +75,7 @@ view Verdicts() {
     <p class="tally" role="status" style.color={@badge.map(it => color_of(it.row.direction))}>
       if @badge is some(badge) {
         if badge.flashing is some(count) { "Count {count}: " } else { "Count hidden: " }
-        <span>"{game.census.flashing} flashing, {game.census.undecided} undecided"</span>
+        <span>"{game.tally.flashing} flashing, {game.tally.undecided} undecided"</span>
       }
     </p>
   </div>

@@ -7,7 +7,7 @@ import ./journal { Entry, Journal, read_journal }
 import ./rules/hint { Hint, hint_for }
 import ./rules/marking { Verdict, mark_feathers }
 import ./rules/patch { Feather }
-import ./rules/review { Census }
+import ./rules/review { Tally }
 import ./rules/setter { set_puzzle }
 import ./rules/sheet { Mark, Sheet }
 import ./rules/species { Bird, BirdNumber, Species }
@@ -102,8 +102,8 @@ live in_hand: List<Feather> = if @picked_row is some(row) {
   [@selected]
 }
 
-pub live census = Census.of(@in_hand, @pose, @sheet)
-pub live can_mark = @census.undecided > 0
+pub live tally = Tally.of(@in_hand, @pose, @sheet)
+pub live can_mark = @tally.undecided > 0
 
 pub live scene = if @is_welcoming { Scene { ..@showcase, pose: @pose } } else { @puzzle_scene }
 

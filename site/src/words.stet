@@ -4,8 +4,8 @@ import ./rules/comparing { tilt_darkened_by_turn, tilt_lit_by_turn }
 import ./rules/deduction { Fact }
 import ./rules/hint { Hint }
 import ./rules/patch { Feather, Patch }
+import ./rules/row_sum { Finding }
 import ./rules/sheet { Mark, Sheet }
-import ./rules/tally { Finding }
 import ./rules/tilt { Pose, flashes, tilts_flashing_in }
 import ./rules/tilt_set { no_tilt }
 

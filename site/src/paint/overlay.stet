@@ -1,4 +1,4 @@
-// The puzzle's marks, which lie over the bird: counts, tilts, notes and warnings.
+// The overlay, which lies over the bird in play: counts, threads, tilts, notes and warnings.
 import browser
 import math { pi }
 import ../rules/patch { Direction, Feather }

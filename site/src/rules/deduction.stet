@@ -2,7 +2,7 @@
 // take their steps from here, and no step ever rules out a tilt that's part of a solution.
 import ./clues { Clues, Count, solves }
 import ./patch { Feather }
-import ./tally { Finding, Tally, allows, are_within }
+import ./row_sum { Finding, RowSum, allows, are_within }
 import ./tilt { Tilt, may_touch }
 import ./tilt_set { TiltSet }
 
@@ -36,9 +36,9 @@ pub spec fn rules_out(
       and options.get(neighbor) is some(others)
       and every other: Tilt { not others.has(other) or (tilt - other).abs() > 2 }
     :count(count) => clues.patch.rows.get(count.row) is some(row)
-      and Tally.of_count(count).rules_out(row.feathers, options, feather, tilt)
+      and RowSum.of_count(count).rules_out(row.feathers, options, feather, tilt)
     :turn(from, to) => clues.patch.rows.get(to.row) is some(row)
-      and Tally.of_turn(from, to).rules_out(row.feathers, options, feather, tilt)
+      and RowSum.of_turn(from, to).rules_out(row.feathers, options, feather, tilt)
   }
 }
 
@@ -75,9 +75,9 @@ proof fn rules_out_more(
 
   match fact {
     :touch(_, _) => {}
-    :count(count) => Tally.of_count(count)
+    :count(count) => RowSum.of_count(count)
       .rules_out_more(clues.patch.rows[count.row].feathers, narrow, wide, feather, tilt)
-    :turn(from, to) => Tally.of_turn(from, to)
+    :turn(from, to) => RowSum.of_turn(from, to)
       .rules_out_more(clues.patch.rows[to.row].feathers, narrow, wide, feather, tilt)
   }
 }
@@ -151,20 +151,20 @@ pub fn findings(fact: Fact, clues: Clues, options: [TiltSet]) -> List<Finding> {
       if left == options[feather] { [] } else { [Finding { feather, left }] }
     }
     :count(count) => {
-      (tally, row) = (Tally.of_count(count), clues.feathers_in(count))
+      (row_sum, row) = (RowSum.of_count(count), clues.feathers_in(count))
       prove every tilts: List<Tilt> {
-        if solves(tilts, clues) { tally.is_met(row, tilts) }
+        if solves(tilts, clues) { row_sum.is_met(row, tilts) }
       }
 
-      tally.findings(row, options)
+      row_sum.findings(row, options)
     }
     :turn(from, to) => {
-      (tally, row) = (Tally.of_turn(from, to), clues.feathers_in(to))
+      (row_sum, row) = (RowSum.of_turn(from, to), clues.feathers_in(to))
       prove every tilts: List<Tilt> {
-        if solves(tilts, clues) { tally.is_met(row, tilts) }
+        if solves(tilts, clues) { row_sum.is_met(row, tilts) }
       }
 
-      tally.findings(row, options)
+      row_sum.findings(row, options)
     }
   }
 }

@@ -3,8 +3,8 @@ import ./clues { Clues }
 import ./deduction { Fact, facts_of, findings, follows, is_spent, is_stuck, rules_out }
 import ./patch { Feather }
 import ./puzzle { Puzzle }
+import ./row_sum { Finding, allows }
 import ./sheet { Mark, Sheet }
-import ./tally { Finding, allows }
 import ./tilt { Tilt }
 import ./tilt_set { TiltSet }
 

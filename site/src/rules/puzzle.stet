@@ -1,7 +1,7 @@
 // A puzzle, which can be made only from clues that force every feather.
 import ./clues { Clues, Count, solves }
 import ./deduction { facts_of, findings, is_spent, is_stuck }
-import ./tally { allows, are_within }
+import ./row_sum { allows, are_within }
 import ./tilt { Tilt }
 import ./tilt_set { TiltSet, any_tilt }
 

@@ -29,7 +29,7 @@ fn firm_options(sheet: Sheet, noting: Feather?, feather: Feather) -> TiltSet {
 }
 
 // A feather that's flashing or black by its options is so with any of these tilts.
-proof fn census_bounds_count(
+proof fn tally_bounds_count(
   count: Count,
   clues: Clues,
   sheet: Sheet,
@@ -59,9 +59,9 @@ spec fn is_broken(count: Count, clues: Clues, sheet: Sheet, noting: Feather?) ->
 }
 
 // How many of a row's feathers are flashing in a pose, and how many are undecided.
-pub data Census { flashing: Size, undecided: Size }
+pub data Tally { flashing: Size, undecided: Size }
 
-pub fn Census.of(row: [Feather], pose: Pose, sheet: Sheet, noting: Feather? = none) -> Census {
+pub fn Tally.of(row: [Feather], pose: Pose, sheet: Sheet, noting: Feather? = none) -> Tally {
   claim result.flashing
     == row.count(feather => all_flash(firm_options(sheet, noting, feather), pose))
   claim row.size - result.flashing - result.undecided
@@ -71,7 +71,7 @@ pub fn Census.of(row: [Feather], pose: Pose, sheet: Sheet, noting: Feather? = no
     all_flash(options, pose) or none_flashes(options, pose)
   }
 
-  Census {
+  Tally {
     flashing: row.count(
       feather => look_of(firm_options(sheet, noting, feather), pose) == :flashing
     ),
@@ -104,13 +104,13 @@ pub fn standing_of(count: Count, clues: Clues, sheet: Sheet, noting: Feather?) -
       not is_broken(count, clues, sheet, noting)
     }
   } by {
-    census_bounds_count(count, clues, sheet, noting, tilts)
+    tally_bounds_count(count, clues, sheet, noting, tilts)
   }
 
   row = clues.feathers_in(count)
-  firm = Census.of(row, count.pose, sheet, noting: noting)
+  firm = Tally.of(row, count.pose, sheet, noting: noting)
   if not (firm.flashing <= count.flashing <= firm.flashing + firm.undecided) { return :broken }
-  is_met = Census.of(row, count.pose, sheet) == Census { flashing: count.flashing, undecided: 0 }
+  is_met = Tally.of(row, count.pose, sheet) == Tally { flashing: count.flashing, undecided: 0 }
   if is_met { :met } else { :open }
 }
 

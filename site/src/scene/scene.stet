@@ -9,7 +9,7 @@ import ../rules/species { Bird, Species }
 import ../rules/tilt { Pose, facing_forward }
 import ./layout { Layout }
 
-// A bird that's on show is seen whole, with none of the puzzle's marks on it.
+// A bird that's on show is seen whole, with no overlay.
 pub data Scene {
   species: Species,
   layout: Layout,
@@ -30,7 +30,8 @@ pub fn Scene.of_finished(bird: Bird) -> Scene {
   }
 }
 
-// The puzzle's marks. There's a badge for each row, in the patch's order.
+// What's drawn over the bird in play, apart from the sheet's marks. There's a badge for each row,
+// in the patch's order.
 pub data Overlay {
   badges: List<Badge> = [],
   selected: Feather = 0,

@@ -4,8 +4,9 @@ import ./patch { Feather }
 import ./tilt { Pose, Tilt, flashes }
 import ./tilt_set { TiltSet }
 
-// A feather adds one if it flashes in `pose`, and takes one away if it flashed in `earlier`.
-pub data Tally { pose: Pose, earlier: Pose?, total: Int }
+// The sum that a count or a turn fixes. A feather adds one if it flashes in `pose`, and takes
+// one away if it flashed in `earlier`.
+pub data RowSum { pose: Pose, earlier: Pose?, total: Int }
 
 type Share = Int where -1 <= it <= 1
 
@@ -22,21 +23,21 @@ pub spec fn are_within(narrow: [TiltSet], wide: [TiltSet]) -> Bool {
   narrow.size == wide.size and every feather, tilts in narrow { tilts.is_within(wide[feather]) }
 }
 
-pub fn Tally.of_count(count: Count) -> Tally {
-  Tally { pose: count.pose, earlier: none, total: count.flashing }
+pub fn RowSum.of_count(count: Count) -> RowSum {
+  RowSum { pose: count.pose, earlier: none, total: count.flashing }
 }
 
-pub fn Tally.of_turn(from: Count, to: Count) -> Tally {
-  Tally { pose: to.pose, earlier: from.pose, total: to.flashing - from.flashing }
+pub fn RowSum.of_turn(from: Count, to: Count) -> RowSum {
+  RowSum { pose: to.pose, earlier: from.pose, total: to.flashing - from.flashing }
 }
 
-pub fn Tally.share(self, tilt: Tilt) -> Share {
+pub fn RowSum.share(self, tilt: Tilt) -> Share {
   flashed = @earlier is some(earlier) and flashes(tilt, earlier)
   (if flashes(tilt, @pose) { 1 } else { 0 }) - (if flashed { 1 } else { 0 })
 }
 
 // The least and the most that a feather with one of these tilts can add.
-fn Tally.least(self, tilts: TiltSet) -> Share {
+fn RowSum.least(self, tilts: TiltSet) -> Share {
   claim every tilt: Tilt {
     if tilts.has(tilt) { result <= @share(tilt) }
   }
@@ -47,7 +48,7 @@ fn Tally.least(self, tilts: TiltSet) -> Share {
   if tilts.any(tilt => @share(tilt) == 0) { 0 } else { 1 }
 }
 
-fn Tally.most(self, tilts: TiltSet) -> Share {
+fn RowSum.most(self, tilts: TiltSet) -> Share {
   claim every tilt: Tilt {
     if tilts.has(tilt) { result >= @share(tilt) }
   }
@@ -58,12 +59,12 @@ fn Tally.most(self, tilts: TiltSet) -> Share {
   if tilts.any(tilt => @share(tilt) == 0) { 0 } else { -1 }
 }
 
-pub spec fn Tally.is_met(self, row: [Feather], tilts: [Tilt]) -> Bool {
+pub spec fn RowSum.is_met(self, row: [Feather], tilts: [Tilt]) -> Bool {
   @total == row.sum(feather => if tilts.get(feather) is some(tilt) { @share(tilt) } else { 0 })
 }
 
 // With this tilt on this feather, the row would pass the total, or couldn't reach it.
-pub spec fn Tally.rules_out(
+pub spec fn RowSum.rules_out(
   self,
   row: [Feather],
   options: [TiltSet],
@@ -76,16 +77,16 @@ pub spec fn Tally.rules_out(
     or @share(tilt) + @most_of(rest, options) < @total
 }
 
-spec fn Tally.least_of(self, feathers: [Feather], options: [TiltSet]) -> Int {
+spec fn RowSum.least_of(self, feathers: [Feather], options: [TiltSet]) -> Int {
   feathers.sum(feather => if options.get(feather) is some(tilts) { @least(tilts) } else { 0 })
 }
 
-spec fn Tally.most_of(self, feathers: [Feather], options: [TiltSet]) -> Int {
+spec fn RowSum.most_of(self, feathers: [Feather], options: [TiltSet]) -> Int {
   feathers.sum(feather => if options.get(feather) is some(tilts) { @most(tilts) } else { 0 })
 }
 
 // Knowing more about a row never brings back a tilt that it ruled out.
-pub proof fn Tally.rules_out_more(
+pub proof fn RowSum.rules_out_more(
   self,
   row: [Feather],
   narrow: [TiltSet],
@@ -107,7 +108,7 @@ pub proof fn Tally.rules_out_more(
   }
 }
 
-pub fn Tally.findings(self, row: [Feather], options: [TiltSet]) -> List<Finding> {
+pub fn RowSum.findings(self, row: [Feather], options: [TiltSet]) -> List<Finding> {
   proved require every feather in row { feather < options.size }
   claim every found in result { found.feather < options.size }
   claim every tilts: List<Tilt> {

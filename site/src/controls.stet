@@ -8,8 +8,7 @@ import ./scene/plumage { plumage_of }
 import ./words
 
 pub view Progress() {
-  live overlay = game.scene.overlay
-  live warning = words.warning(@overlay.broken_poses, @overlay.clashes.size)
+  live warning = words.warning(game.warnings.broken_poses, game.warnings.clashes.size)
 
   <div class="progress">
     <progress
@@ -60,11 +59,11 @@ pub view TiltPad() {
 }
 
 view Verdicts() {
-  live badge = game.picked_row.map(row => game.scene.overlay.badges[row])
+  live direction = game.picked_row.map(row => game.puzzle.clues.patch.rows[row].direction)
 
   <div class="verdicts">
     <p class="sr-only" role="status">
-      if @badge is some(badge) { "The {badge.row.direction.name} row is picked." }
+      if @direction is some(direction) { "The {direction.name} row is picked." }
     </p>
     <button class="flashes" disabled={not game.can_mark} on.click={game.mark_as(:flashes)}>
       "Flashes"
@@ -72,9 +71,10 @@ view Verdicts() {
     <button class="black" disabled={not game.can_mark} on.click={game.mark_as(:black)}>
       "Black"
     </button>
-    <p class="tally" role="status" style.color={@badge.map(it => color_of(it.row.direction))}>
-      if @badge is some(badge) {
-        if badge.flashing is some(count) { "Count {count}: " } else { "Count hidden: " }
+    <p class="tally" role="status" style.color={@direction.map(color_of)}>
+      if game.picked_row is some(row) {
+        visible = game.puzzle.clues.count_at(row, game.pose)
+        if visible is some(count) { "Count {count.flashing}: " } else { "Count hidden: " }
         <span>"{game.tally.flashing} flashing, {game.tally.undecided} undecided"</span>
       }
     </p>

@@ -7,13 +7,13 @@ import ./journal { Entry, Journal, read_journal }
 import ./rules/hint { Hint, hint_for }
 import ./rules/marking { Verdict, mark_feathers }
 import ./rules/patch { Feather }
-import ./rules/review { Tally }
+import ./rules/review { Tally, Warnings }
 import ./rules/setter { set_puzzle }
 import ./rules/sheet { Mark, Sheet }
 import ./rules/species { Bird, BirdNumber, Species }
 import ./rules/tilt { Pose, Tilt, all_poses, facing_forward, turned }
 import ./scene/layout { Layout }
-import ./scene/scene { Overlay, Scene }
+import ./scene/scene { Focus, Overlay, Scene }
 import ./words
 
 var history = undo.History<Sheet>.new()
@@ -92,6 +92,7 @@ live layout = Layout.of(@puzzle.clues.patch)
 pub live sheet = @entry.sheet
 pub live seen_poses = all_poses.filter(other => other == @pose or @entry.seen_poses.has(other))
 pub live is_finished = review.is_finished(@puzzle, @sheet)
+pub live warnings = Warnings.of(@puzzle.clues, @sheet, @noting)
 pub live can_undo = @history.can_undo()
 pub live can_redo = @history.can_redo()
 
@@ -116,10 +117,10 @@ live puzzle_scene = Scene {
   sheet: @sheet,
   pose: @pose,
   is_on_show: @is_finished,
-  overlay: Overlay.of(@puzzle.clues, @sheet, @noting, @pose, @selected)
-    .picking(@picked_row)
-    .citing(@hint),
+  overlay: Overlay.of(@puzzle.clues, @sheet, @pose, @focus, @warnings),
 }
+
+live focus = Focus { selected: @selected, picked_row: @picked_row, noting: @noting, hint: @hint }
 
 task arrive {
   resume()

@@ -50,11 +50,11 @@ pub fn draw_overlay(pen: Pen, scene: Scene, motion: Motion) {
   }
 
   for row, badge in scene.overlay.badges { draw_badge(pen, scene, row, badge) }
-  for (a, b) in scene.overlay.clashes {
+  for (a, b) in scene.overlay.warnings.clashes {
     draw_warning(pen, scene.layout.feathers[a].toward(scene.layout.feathers[b], 0.5))
   }
 
-  for pose in scene.overlay.broken_poses {
+  for pose in scene.overlay.warnings.broken_poses {
     draw_warning(pen, flower_at(pose) + Point { x: 28.0, y: -24.0 })
   }
 

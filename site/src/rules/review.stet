@@ -190,6 +190,16 @@ pub fn broken_poses(clues: Clues, sheet: Sheet, noting: Feather?) -> List<Pose> 
   })
 }
 
+// All that a sheet is warned of.
+pub data Warnings { clashes: List<(Feather, Feather)> = [], broken_poses: List<Pose> = [] }
+
+pub fn Warnings.of(clues: Clues, sheet: Sheet, noting: Feather?) -> Warnings {
+  Warnings {
+    clashes: clashes(clues.patch, sheet, noting),
+    broken_poses: broken_poses(clues, sheet, noting),
+  }
+}
+
 // A player who has set every feather is never left wondering why the throat isn't finished.
 pub proof fn full_sheet_is_finished_or_warned(
   puzzle: Puzzle,

@@ -1,8 +1,8 @@
 // All that the picture has to show, as a plain value.
 import ../rules/clues { Clues, Count }
 import ../rules/hint { Hint }
-import ../rules/patch { Feather, Row }
-import ../rules/review { Standing, clashes, standing_of }
+import ../rules/patch { Feather, Patch, Row }
+import ../rules/review { Standing, Warnings, standing_of }
 import ../rules/setter { set_puzzle }
 import ../rules/sheet { Sheet }
 import ../rules/species { Bird, Species }
@@ -38,53 +38,55 @@ pub data Overlay {
   traced_rows: List<Size> = [],
   picked_row: Size? = none,
   dashed: Feather? = none,
-  clashes: List<(Feather, Feather)> = [],
-  broken_poses: List<Pose> = [],
+  warnings: Warnings = Warnings {},
 }
 
 // `flashing` is none if the count is hidden.
 pub data Badge { row: Row, flashing: Size?, standing: Standing }
 
-// `noting` is the feather whose notes may be half written.
+// What the player is attending to. `noting` is the feather whose notes may be half written.
+pub data Focus {
+  selected: Feather,
+  picked_row: Size? = none,
+  noting: Feather? = none,
+  hint: Hint? = none,
+}
+
 pub fn Overlay.of(
   clues: Clues,
   sheet: Sheet,
-  noting: Feather?,
   pose: Pose,
-  selected: Feather,
+  focus: Focus,
+  warnings: Warnings,
 ) -> Overlay {
   claim result.badges.size == clues.patch.rows.size
-  claim every row, badge in result.badges { badge == Badge.of(clues, sheet, noting, row, pose) }
+  claim every row, badge in result.badges {
+    badge == Badge.of(clues, sheet, focus.noting, row, pose)
+  }
+
+  claim result.selected == focus.selected and result.picked_row == focus.picked_row
+  claim result.warnings == warnings
 
   Overlay {
-    badges: List.filled_by(clues.patch.rows.size, row => Badge.of(clues, sheet, noting, row, pose)),
-    selected,
-    traced_rows: clues.patch.rows_through(selected),
-    clashes: clashes(clues.patch, sheet, noting),
-    broken_poses: review.broken_poses(clues, sheet, noting),
+    badges: List.filled_by(
+      clues.patch.rows.size,
+      row => Badge.of(clues, sheet, focus.noting, row, pose),
+    ),
+    selected: focus.selected,
+    traced_rows: rows_traced(clues.patch, focus),
+    picked_row: focus.picked_row,
+    dashed: if focus.hint is some(:step(:touch(_, neighbor), _)) { neighbor } else { none },
+    warnings,
   }
 }
 
-// A picked row is the only one that's traced.
-pub fn Overlay.picking(take self, picked_row: Size?) -> Overlay {
-  claim identical(result, Overlay { ..old self, traced_rows: result.traced_rows, picked_row })
-
-  row = picked_row else return Overlay { ..self, picked_row }
-  Overlay { ..self, traced_rows: [row], picked_row }
-}
-
-// A hint's step shows only the row or the neighbor that it reasons from.
-pub fn Overlay.citing(take self, hint: Hint?) -> Overlay {
-  claim identical(result, Overlay {
-    ..old self,
-    traced_rows: result.traced_rows,
-    dashed: result.dashed,
-  })
-
-  some(:step(fact, _)) = hint else return self
-  match fact {
-    :count(count) | :turn(_, count) => Overlay { ..self, traced_rows: [count.row] }
-    :touch(_, neighbor) => Overlay { ..self, traced_rows: [], dashed: neighbor }
+// The rows that have threads. A hint's step has only the row that it reasons from, if there's one.
+fn rows_traced(patch: Patch, focus: Focus) -> List<Size> {
+  match (focus.hint, focus.picked_row) {
+    (some(:step(:count(count) | :turn(_, count), _)), _) => [count.row]
+    (some(:step(:touch(_, _), _)), _) => []
+    (_, some(row)) => [row]
+    (_, none) => patch.rows_through(focus.selected)
   }
 }
 

@@ -70,8 +70,12 @@ fn draw_velvet(pen: Pen, plumage: Plumage) {
 }
 
 // The trunk and the bib have too many scales to draw in every frame, so they're kept on canvases of
-// their own. `species` is whose they show, and is none while they need painting.
-pub data Coat { species: Species? = none, trunk: HTMLCanvasElement, velvet: HTMLCanvasElement }
+// their own. `species` is whose they show, and is none until they're first painted.
+pub type Coat {
+  pub readonly species: Species? = none,
+  pub readonly trunk: HTMLCanvasElement,
+  pub readonly velvet: HTMLCanvasElement,
+}
 
 pub fn Coat.new() -> Coat {
   Coat { trunk: document.create_element("canvas"), velvet: document.create_element("canvas") }

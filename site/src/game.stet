@@ -5,11 +5,12 @@ import extra/undo
 import widgets/dialog
 import ./journal { Entry, Journal, read_journal }
 import ./rules/hint { Hint, hint_for }
-import ./rules/marking { Verdict, mark_feathers }
+import ./rules/marking { Verdict }
+import ./rules/move { Move }
 import ./rules/patch { Feather }
 import ./rules/review { Tally, Warnings }
 import ./rules/setter { set_puzzle }
-import ./rules/sheet { Mark, Sheet }
+import ./rules/sheet { Sheet }
 import ./rules/species { Bird, BirdNumber, Species }
 import ./rules/tilt { Pose, Tilt, all_poses, facing_forward, turned }
 import ./scene/layout { Layout }
@@ -268,12 +269,13 @@ pub fn switch_zeros(are_hidden: Bool) {
   @hint = none
 }
 
-// Makes a change as one step for Undo. If it would alter a mark that the player hasn't seen, it's
+// Makes a move as one step for Undo. If it would alter a mark that the player hasn't seen, it's
 // dropped, and they see that mark instead.
-fn change_sheet(change: fn(edit Sheet)) {
+fn make(move: Move) {
   shown = copy @sheet
   catch_up()
-  changed = @sheet.after(change)
+  if @is_finished and move is not :start_over(_) { return }
+  changed = move.made_on(@sheet)
   alters_unseen = any feather, mark in @sheet.marks {
     mark != shown.marks[feather] and mark != changed.marks[feather]
   }
@@ -283,24 +285,15 @@ fn change_sheet(change: fn(edit Sheet)) {
   save_sheet(changed)
 }
 
-fn change_selected(change: fn(edit Mark)) {
-  change_sheet((edit changed) => if not @is_finished { change(edit changed.marks[@selected]) })
-}
-
 pub fn choose(tilt: Tilt) {
-  change_selected((edit mark) => if @is_noting {
-    mark.toggle_note(tilt)
-  } else {
-    mark.toggle_tilt(tilt)
-  })
+  make(if @is_noting { :note(@selected, tilt) } else { :tilt(@selected, tilt) })
 }
 
 pub fn mark_as(verdict: Verdict) {
-  if not @can_mark { return }
-  change_sheet((edit changed) => mark_feathers(edit changed, @in_hand, verdict, @pose))
+  if @can_mark { make(:mark(@in_hand, verdict, @pose)) }
 }
 
-pub fn erase() { change_selected((edit mark) => mark.erase()) }
+pub fn erase() { make(:erase(@selected)) }
 
 pub action ask_to_start_over() {
   skip if running
@@ -321,9 +314,7 @@ pub action ask_to_start_over() {
 }
 
 // A tab that missed another's save learns only now that the sheet isn't the one that it showed.
-pub fn start_over(shown: Sheet) {
-  change_sheet((edit changed) => if changed == shown { changed = Sheet.blank(shown.marks.size) })
-}
+pub fn start_over(shown: Sheet) { make(:start_over(shown)) }
 
 pub fn undo_step() {
   catch_up()
@@ -357,7 +348,7 @@ pub fn show_hint() {
 pub fn apply_hint() {
   catch_up()
   found = copy @hint else return
-  change_sheet((edit changed) => found.apply(edit changed))
+  make(:take_hint(found))
 }
 
 pub fn dismiss_hint() { @hint = none }

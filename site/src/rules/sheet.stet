@@ -37,19 +37,6 @@ pub fn Sheet.first_difference(self, other: Sheet) -> Feather? {
   none
 }
 
-// Every move but Undo and Redo is made through this.
-pub fn Sheet.after(self, change: fn(edit Sheet)) -> Sheet {
-  // However a feather gets its tilt, the notes that it had stay underneath.
-  claim result.marks.size == @marks.size
-  claim every feather, mark in result.marks {
-    mark.tilt is none or mark.notes == @marks[feather].notes
-  }
-
-  var changed = copy self
-  change(edit changed)
-  changed
-}
-
 // The tilts that the player hasn't ruled out.
 pub fn Mark.options(self) -> TiltSet {
   claim result != no_tilt

@@ -8,6 +8,7 @@ import ./help { Help }
 import ./keys
 import ./notebook { Notebook }
 import ./picker { Picker }
+import ./scrolling { scroll_to_top }
 import ./showing { Finished, Welcome }
 import ./stage { Stage }
 
@@ -47,12 +48,12 @@ view Notice(text: Str) {
 }
 
 view Playing() {
-  // A hint begins and ends with the throat in view. Only a phone's page scrolls, and a hint that's
-  // too long for its place pushes just the title and the flowers off the screen.
+  // A hint begins and ends with the throat in view. One that's too long for its place pushes
+  // just the title and the flowers off the screen.
   task show_throat {
     restart on game.hint
 
-    Window.scroll("html", 0, 0)
+    scroll_to_top()
     if game.hint is not none { Window.scroll_into_view("hint") }
   }
 

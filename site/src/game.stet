@@ -2,7 +2,6 @@
 import router
 import storage
 import extra/undo
-import widgets/dialog
 import ./journal { Entry, Journal, read_journal }
 import ./rules/hint { Hint, hint_for }
 import ./rules/marking { Verdict }
@@ -15,7 +14,6 @@ import ./rules/species { Bird, BirdNumber, Species }
 import ./rules/tilt { Pose, Tilt, all_poses, facing_forward, turned }
 import ./scene/layout { Layout }
 import ./scene/scene { Focus, Overlay, Scene }
-import ./words
 
 var history = undo.History<Sheet>.new()
 
@@ -23,7 +21,7 @@ var history = undo.History<Sheet>.new()
 // changes.
 pub var hint: Hint? = none
 
-// The sheet that the history leads to, and that the hint or the question of starting over is about.
+// The sheet that the history leads to, and that the hint is about.
 var known_sheet: Sheet? = none
 
 // `:unsent` is the area that outlasts a crash.
@@ -193,17 +191,13 @@ pub fn open(next: Bird) {
   router.replace("?bird={next.species.name}&no={next.number}")
 }
 
-// On a phone, the list of birds is below the picture.
-pub fn scroll_to_top() { Window.scroll("html", 0, 0) }
-
 fn forget_past() {
   @history.clear()
   @hint = none
-  ask_to_start_over.stop()
 }
 
 fn hear_outside_change() {
-  // If another tab has changed this sheet, Undo, an old hint or starting over would erase its work.
+  // If another tab has changed this sheet, Undo or an old hint would erase its work.
   if @known_sheet != @sheet { forget_past() }
 
   // What a crash took comes back just after the page opens. Its bird was opened before this visit,
@@ -294,24 +288,6 @@ pub fn mark_as(verdict: Verdict) {
 }
 
 pub fn erase() { make(:erase(@selected)) }
-
-pub action ask_to_start_over() {
-  skip if running
-
-  shown = copy @sheet
-  @known_sheet = shown
-  agrees = await dialog.confirm(
-    "Start this bird over?",
-    detail: words.at_stake(shown),
-    accept: "Start over",
-    decline: "Keep my work",
-    is_destructive: true,
-  )
-
-  if not agrees { return }
-  start_over(shown)
-  scroll_to_top()
-}
 
 // A tab that missed another's save learns only now that the sheet isn't the one that it showed.
 pub fn start_over(shown: Sheet) { make(:start_over(shown)) }

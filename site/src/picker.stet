@@ -4,13 +4,15 @@ import widgets/dialog
 import ./game
 import ./rules/species { Bird, Species, feather_count }
 import ./scene/plumage { swatch_of }
+import ./scrolling { scroll_to_top }
+import ./starting_over
 
 pub view Picker() {
   var is_open = false
 
   fn choose(bird: Bird) {
     game.open(bird)
-    game.scroll_to_top()
+    scroll_to_top()
     @is_open = false
   }
 
@@ -37,7 +39,7 @@ pub view Picker() {
           class="ghost"
           disabled={game.sheet.is_blank()}
           on.click={
-            game.ask_to_start_over()
+            starting_over.ask()
             @is_open = false
           }
         >

@@ -1,4 +1,3 @@
-// The question that comes before a throat is erased.
 import json
 import test_tabs { BrowserTab, css }
 import ./journal { Journal }

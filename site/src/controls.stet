@@ -45,10 +45,10 @@ pub view TiltPad() {
         "Notes"
       </button>
       <button class="ghost" on.click={game.erase()}><Icon name={icons.eraser}/>"Erase"</button>
-      <button class="ghost" disabled={not game.can_undo} on.click={game.undo_step()}>
+      <button class="ghost" disabled={not game.can_undo} on.click={game.retrace(:back)}>
         <Icon name={icons.undo_2}/>"Undo"
       </button>
-      <button class="ghost" disabled={not game.can_redo} on.click={game.redo_step()}>
+      <button class="ghost" disabled={not game.can_redo} on.click={game.retrace(:forward)}>
         <Icon name={icons.redo_2}/>"Redo"
       </button>
       <button class="ghost" on.click={game.show_hint()}>

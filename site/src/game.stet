@@ -1,7 +1,7 @@
 // The state of play, and everything that the player can do to it.
 import router
 import storage
-import extra/undo
+import ./history { History, Way }
 import ./journal { Entry, Journal, read_journal }
 import ./rules/hint { Hint, hint_for }
 import ./rules/marking { Verdict }
@@ -15,13 +15,13 @@ import ./rules/tilt { Pose, Tilt, all_poses, facing_forward, turned }
 import ./scene/layout { Layout }
 import ./scene/scene { Focus, Overlay, Scene }
 
-var history = undo.History<Sheet>.new()
+var history = History()
 
 // The hint that's showing. It goes when the sheet, the counts, the selection or the picked row
 // changes.
 pub var hint: Hint? = none
 
-// The sheet that the history leads to, and that the hint is about.
+// The sheet that the hint is about.
 var known_sheet: Sheet? = none
 
 // `:unsent` is the area that outlasts a crash.
@@ -92,8 +92,8 @@ pub live sheet = @entry.sheet
 pub live seen_poses = all_poses.filter(other => other == @pose or @entry.seen_poses.has(other))
 pub live is_finished = review.is_finished(@puzzle, @sheet)
 pub live warnings = Warnings.of(@puzzle.clues, @sheet, @noting)
-pub live can_undo = @history.can_undo()
-pub live can_redo = @history.can_redo()
+pub live can_undo = @history.can_go(:back)
+pub live can_redo = @history.can_go(:forward)
 
 // The feathers that Flashes and Black act on.
 live in_hand: List<Feather> = if @picked_row is some(row) {
@@ -159,6 +159,12 @@ task face_forward {
   @pose = facing_forward
 }
 
+task follow_sheet {
+  restart on @sheet
+
+  @history.follow(@sheet)
+}
+
 // This tab or another may be the one that finishes.
 task drop_row_at_finish {
   run while @is_finished
@@ -183,7 +189,7 @@ pub fn open(next: Bird) {
   if next != @bird {
     (@bird, @pose, @is_noting) = (next, facing_forward, false)
     select(0)
-    forget_past()
+    @history = History()
   }
 
   now = Clock.now()
@@ -191,14 +197,9 @@ pub fn open(next: Bird) {
   router.replace("?bird={next.species.name}&no={next.number}")
 }
 
-fn forget_past() {
-  @history.clear()
-  @hint = none
-}
-
 fn hear_outside_change() {
-  // If another tab has changed this sheet, Undo or an old hint would erase its work.
-  if @known_sheet != @sheet { forget_past() }
+  // If another tab has changed this sheet, an old hint would erase its work.
+  if @known_sheet != @sheet { dismiss_hint() }
 
   // What a crash took comes back just after the page opens. Its bird was opened before this visit,
   // unlike one that another tab has just opened.
@@ -275,7 +276,7 @@ fn make(move: Move) {
   }
 
   if alters_unseen or changed == @sheet { return }
-  @history.record(@sheet)
+  @history.record(@sheet, changed)
   save_sheet(changed)
 }
 
@@ -292,20 +293,10 @@ pub fn erase() { make(:erase(@selected)) }
 // A tab that missed another's save learns only now that the sheet isn't the one that it showed.
 pub fn start_over(shown: Sheet) { make(:start_over(shown)) }
 
-pub fn undo_step() {
+// Undo or Redo. This selects the feather that changes, so that the player sees what was undone.
+pub fn retrace(way: Way) {
   catch_up()
-  var earlier = copy @sheet
-  if @history.undo(edit earlier) { go_back_to(earlier) }
-}
-
-pub fn redo_step() {
-  catch_up()
-  var later = copy @sheet
-  if @history.redo(edit later) { go_back_to(later) }
-}
-
-// This selects the feather that changes, so that the player sees what was undone.
-fn go_back_to(version: Sheet) {
+  version = @history.go(way, @sheet) else return
   @selected = version.first_difference(@sheet) else @selected
   if not @in_hand.has(@selected) { drop_row() }
   save_sheet(version)

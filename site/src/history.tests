@@ -1,11 +1,9 @@
-// Undo and Redo.
 import test_tabs
 import ./support/player { chosen_tilts, set_feather, status }
 import ./support/visits { open_game }
 
-with test_tabs
-
-test "undo and redo step through tilts and notes, and select the feather that changed" {
+test "undo and redo step through tilts and notes, and select the feather that changed"
+    with test_tabs {
   tab = open_game()
   tab.click("Erase")
   expect tab.is_disabled("Undo") and tab.is_disabled("Redo")
@@ -19,4 +17,16 @@ test "undo and redo step through tilts and notes, and select the feather that ch
   expect chosen_tilts(tab) == ["3"]
   tab.click("Tilt 4")
   expect tab.is_disabled("Redo")
+}
+
+test "a sheet that was changed elsewhere has no steps, even if it's changed back" {
+  (first, second) = (Sheet.filled_with([1]), Sheet.filled_with([2]))
+  (third, other) = (Sheet.filled_with([3]), Sheet.filled_with([4]))
+  var history = History()
+  history.record(first, second)
+  history.record(second, third)
+  expect history.go(:back, third) == second and history.can_go(:back) and history.can_go(:forward)
+
+  way = each(Way.all)
+  expect history.go(way, other) is none and history.go(way, second) is none
 }

@@ -64,8 +64,8 @@ fn play(chosen: Action) {
     :drop_row => game.drop_row()
     :note => game.toggle_noting()
     :erase => game.erase()
-    :undo => game.undo_step()
-    :redo => game.redo_step()
+    :undo => game.retrace(:back)
+    :redo => game.retrace(:forward)
     :hint => game.show_hint()
   }
 }

@@ -14,15 +14,22 @@ import ./rules/species { Bird, BirdNumber, Species }
 import ./rules/tilt { Pose, Tilt, all_poses, facing_forward, turned }
 import ./scene/layout { Layout }
 import ./scene/scene { Focus, Overlay, Scene }
+import ./zero_switch
 
 var history = History()
 
-// The hint that's showing. It goes when the sheet, the counts, the selection or the picked row
-// changes.
-pub var hint: Hint? = none
+// A hint, and what it was worked out from.
+data Offer { hint: Hint, sheet: Sheet, switch_turns: Int }
 
-// The sheet that the hint is about.
-var known_sheet: Sheet? = none
+var offer: Offer? = none
+
+// The hint that's showing. It goes when the sheet or the counts change, in this tab or another, and
+// when a feather or a row is picked.
+pub live hint = if @offer is some(offer) and is_current(offer) { some(offer.hint) } else { none }
+
+fn is_current(offer: Offer) -> Bool {
+  offer.sheet == @sheet and offer.switch_turns == zero_switch.turns
+}
 
 // `:unsent` is the area that outlasts a crash.
 live saved = storage.slot(
@@ -32,12 +39,6 @@ live saved = storage.slot(
   area: :unsent,
   on.outside_change: hear_outside_change(),
 )
-
-// This is apart from the journal, so that saving it can't overwrite another tab's move.
-live saved_switch =
-  storage.slot("feathers-hides-zeros", false, area: :unsent, on.outside_change: dismiss_hint())
-
-pub live hides_zeros = @saved_switch.value
 
 // What earlier versions saved. It's left as it is, and counts only until `saved` has any text.
 var earlier_text = Storage.get(:local, "feathers")
@@ -84,7 +85,7 @@ pub var is_noting = false
 pub live noting: Feather? = if @is_noting { @selected } else { none }
 
 live puzzle_as_set = set_puzzle(@bird)
-pub live puzzle = if @hides_zeros { @puzzle_as_set.hiding_zeros() } else { @puzzle_as_set }
+pub live puzzle = if zero_switch.is_on { @puzzle_as_set.hiding_zeros() } else { @puzzle_as_set }
 live entry = @journal.entry_for(@bird)
 live layout = Layout.of(@puzzle.clues.patch)
 
@@ -165,6 +166,13 @@ task follow_sheet {
   @history.follow(@sheet)
 }
 
+// An old hint mustn't come back if its sheet does.
+task drop_old_offer {
+  run while @offer is not none and @hint is none
+
+  dismiss_hint()
+}
+
 // This tab or another may be the one that finishes.
 task drop_row_at_finish {
   run while @is_finished
@@ -198,9 +206,6 @@ pub fn open(next: Bird) {
 }
 
 fn hear_outside_change() {
-  // If another tab has changed this sheet, an old hint would erase its work.
-  if @known_sheet != @sheet { dismiss_hint() }
-
   // What a crash took comes back just after the page opens. Its bird was opened before this visit,
   // unlike one that another tab has just opened.
   if @untouched_since is some(arrival) and @journal.opened_at < arrival { resume() }
@@ -210,7 +215,7 @@ fn hear_outside_change() {
 // frozen, what an earlier version saved, or the fact that work was lost.
 fn catch_up() {
   @untouched_since = none
-  @saved_switch.read_again()
+  zero_switch.read_again()
   @saved.read_again()
   if @saved.found is none or @saved.is_unreadable { @saved.set(@journal) }
   @earlier_text = none
@@ -225,7 +230,7 @@ fn save(changed: Entry) {
 }
 
 fn save_sheet(changed: Sheet) {
-  (@known_sheet, @hint, @is_led, @has_bad_link) = (changed, none, false, false)
+  (@is_led, @has_bad_link) = (false, false)
   finishes = review.is_finished(@puzzle, changed)
   save(Entry {
     ..@entry,
@@ -244,7 +249,7 @@ pub fn turn_to(next: Pose) {
   save(Entry { ..@entry, seen_poses: @entry.seen_poses + [next] })
 }
 
-pub fn select(feather: Feather) { (@selected, @picked_row, @hint) = (feather, none, none) }
+pub fn select(feather: Feather) { (@selected, @picked_row, @offer) = (feather, none, none) }
 
 pub fn pick_row(row: Size) {
   select(@puzzle.clues.patch.rows[row].feathers[0])
@@ -252,24 +257,19 @@ pub fn pick_row(row: Size) {
 }
 
 pub fn pick_next_row() {
-  (@picked_row, @hint) = (@puzzle.clues.patch.row_after(@picked_row, @selected), none)
+  (@picked_row, @offer) = (@puzzle.clues.patch.row_after(@picked_row, @selected), none)
 }
 
 pub fn drop_row() { @picked_row = none }
 
 pub fn toggle_noting() { @is_noting = not @is_noting }
 
-pub fn switch_zeros(are_hidden: Bool) {
-  @saved_switch.set(are_hidden)
-  @hint = none
-}
-
 // Makes a move as one step for Undo. If it would alter a mark that the player hasn't seen, it's
 // dropped, and they see that mark instead.
 fn make(move: Move) {
   shown = copy @sheet
   catch_up()
-  if @is_finished and move is not :start_over(_) { return }
+  if not is_allowed(move) { return }
   changed = move.made_on(@sheet)
   alters_unseen = any feather, mark in @sheet.marks {
     mark != shown.marks[feather] and mark != changed.marks[feather]
@@ -278,6 +278,14 @@ fn make(move: Move) {
   if alters_unseen or changed == @sheet { return }
   @history.record(@sheet, changed)
   save_sheet(changed)
+}
+
+fn is_allowed(move: Move) -> Bool {
+  match move {
+    :start_over(_) => true
+    :take_hint(_) => @hint is not none
+    else => not @is_finished
+  }
 }
 
 pub fn choose(tilt: Tilt) {
@@ -307,15 +315,13 @@ pub fn retrace(way: Way) {
 pub fn show_hint() {
   found = hint_for(@puzzle, @sheet) else return
   select(found.feather())
-  (@known_sheet, @hint) = (@sheet, found)
+  @offer = Offer { hint: found, sheet: @sheet, switch_turns: zero_switch.turns }
   if found is :step(:turn(from, _), _) { turn_to(from.pose) }
   if found is :step(:count(count) | :turn(_, count), _) { turn_to(count.pose) }
 }
 
 pub fn apply_hint() {
-  catch_up()
-  found = copy @hint else return
-  make(:take_hint(found))
+  if @hint is some(hint) { make(:take_hint(hint)) }
 }
 
-pub fn dismiss_hint() { @hint = none }
+pub fn dismiss_hint() { @offer = none }

@@ -1,11 +1,12 @@
 // What a hint says and marks, and when it goes.
 import test_tabs { css }
+import ./journal { Journal }
 import ./support/pixels { outline_of, threaded }
 import ./support/player {
   bird_name, choose_bird, chosen_tilts, click_at, is_finished, layout_of, press_all, set_feather,
   shows_pose, spoken, status, unread_counts,
 }
-import ./support/saves { saved_options }
+import ./support/saves { saved_journal, saved_options, store_journal }
 import ./support/visits { open_game }
 
 with test_tabs
@@ -80,6 +81,16 @@ test "a hint goes as soon as it might be out of date" {
   }
 
   expect not tab.is_visible("Mark it")
+}
+
+test "a hint that has gone doesn't come back with its sheet" {
+  tab = open_game()
+  press_all(tab, "4 h")
+  shown = saved_journal(tab)
+  expect tab.is_visible("Mark it")
+  store_journal(tab, Journal { ..shown, entries: [] })
+  store_journal(tab, shown)
+  expect status(tab) == "1 of 7 feathers set" and not tab.is_visible("Mark it")
 }
 
 test "a hint that compares two poses puts both in the notebook, and marks its whole row" {

@@ -6,6 +6,7 @@ import ./rules/species { Bird, Species, feather_count }
 import ./scene/plumage { swatch_of }
 import ./scrolling { scroll_to_top }
 import ./starting_over
+import ./zero_switch
 
 pub view Picker() {
   var is_open = false
@@ -84,8 +85,8 @@ view ZeroSwitch() {
       role="switch"
       aria-label="Hide the zeros"
       aria-describedby="needed-zeros"
-      checked={game.hides_zeros}
-      on.change={game.switch_zeros(checked)}
+      checked={zero_switch.is_on}
+      on.change={zero_switch.set(checked)}
     />
     "Hide the zeros"
     <small id="needed-zeros">"A zero stays if the bird needs it."</small>

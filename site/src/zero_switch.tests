@@ -12,7 +12,7 @@ const setting = "feathers-hides-zeros"
 const with_zeros = "A count in pose 2 can’t be met."
 const without_zeros = "1 of 7 feathers set"
 
-fn is_on(tab: BrowserTab) -> Bool {
+fn shows_on(tab: BrowserTab) -> Bool {
   tab.click("Choose a bird")
   is_checked = tab.is_checked(role(:switch, "Hide the zeros"))
   tab.click("Close")
@@ -22,7 +22,7 @@ fn is_on(tab: BrowserTab) -> Bool {
 test "work that was saved before there was a switch opens as it was, with the switch off" {
   set_time_limit(2m)
   tab = visit_with(:unsent, earlier_save)
-  expect not is_on(tab) and tab.count(css(".toast")) == 0
+  expect not shows_on(tab) and tab.count(css(".toast")) == 0
   expect tab.address() == "/?bird=costas&no=812" and saved_options(tab) == "4 2 5 3 1 4 2"
   expect set_count(tab) == "2"
 }
@@ -33,14 +33,14 @@ test "the switch is shared between tabs and outlasts a reload, but a friend has 
   second.click("Tilt 3")
   expect status(second) == with_zeros
   switch_zeros(first)
-  expect status(second) == without_zeros and is_on(second)
+  expect status(second) == without_zeros and shows_on(second)
   second.reload()
-  expect status(second) == without_zeros and is_on(second)
+  expect status(second) == without_zeros and shows_on(second)
   expect first.address() == "/?bird=bee&no=1" and second.address() == "/?bird=bee&no=1"
 
   friend = open_tab(first.address(), browser: "friend")
   begin(friend)
-  expect not is_on(friend)
+  expect not shows_on(friend)
 }
 
 test "another tab's switch puts a hint away, and leaves the picked row, Undo and Redo" {
@@ -63,7 +63,7 @@ test "a tab that missed the switch catches up, and doesn't take a hint from befo
   tab.click("Hint")
   tab.store(:unsent, setting, "true", is_heard: false)
   tab.click("Mark it")
-  expect saved_options(tab) == ". . . . . . ." and not tab.is_visible("Mark it") and is_on(tab)
+  expect saved_options(tab) == ". . . . . . ." and not tab.is_visible("Mark it") and shows_on(tab)
 }
 
 test "switching doesn't overwrite a move that the tab has missed" {
@@ -91,7 +91,7 @@ test "the switch works while there's no room to save it" {
   tab.set_storage_full(true)
   switch_zeros(tab)
   tab.click("Tilt 3")
-  expect status(tab) == without_zeros and is_on(tab)
+  expect status(tab) == without_zeros and shows_on(tab)
 }
 
 test "the keyboard alone turns the switch, and keys pressed there don't reach the bird" {

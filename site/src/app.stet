@@ -8,6 +8,7 @@ import ./help { Help }
 import ./keys
 import ./notebook { Notebook }
 import ./picker { Picker }
+import ./saved
 import ./scrolling { scroll_to_top }
 import ./showing { Finished, Welcome }
 import ./stage { Stage }
@@ -34,7 +35,7 @@ view Page() {
     </aside>
     <dialog.ConfirmDialog/>
     <toasts.ToastList/>
-    if game.journal.has_lost_work { <Notice text="Some of your saved work couldn’t be read."/> }
+    if saved.journal.has_lost_work { <Notice text="Some of your saved work couldn’t be read."/> }
     if game.has_bad_link { <Notice text="That link doesn’t name a bird."/> }
   </main>
 }

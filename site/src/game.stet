@@ -1,8 +1,7 @@
 // The state of play, and everything that the player can do to it.
 import router
-import storage
 import ./history { History, Way }
-import ./journal { Entry, Journal, read_journal }
+import ./journal { Entry }
 import ./rules/hint { Hint, hint_for }
 import ./rules/marking { Verdict }
 import ./rules/move { Move }
@@ -12,6 +11,7 @@ import ./rules/setter { set_puzzle }
 import ./rules/sheet { Sheet }
 import ./rules/species { Bird, BirdNumber, Species }
 import ./rules/tilt { Pose, Tilt, all_poses, facing_forward, turned }
+import ./saved
 import ./scene/layout { Layout }
 import ./scene/scene { Focus, Overlay, Scene }
 import ./zero_switch
@@ -31,44 +31,18 @@ fn is_current(offer: Offer) -> Bool {
   offer.sheet == @sheet and offer.switch_turns == zero_switch.turns
 }
 
-// `:unsent` is the area that outlasts a crash.
-live saved = storage.slot(
-  "feathers",
-  Journal {},
-  from_text: read_journal,
-  area: :unsent,
-  on.outside_change: hear_outside_change(),
-)
-
-// What earlier versions saved. It's left as it is, and counts only until `saved` has any text.
-var earlier_text = Storage.get(:local, "feathers")
-
-pub live journal = if @saved.is_unreadable {
-  Journal { ..@saved.value, has_lost_work: true }
-} else {
-  @saved.found else earlier_journal()
-}
-
-fn earlier_journal() -> Journal {
-  text = @earlier_text else return Journal {}
-  read_journal(text) else Journal { has_lost_work: true }
-}
-
 var linked_bird = bird_in_address()
-live starting_bird = @linked_bird else @journal.last_opened else Bird { species: :bee, number: 1 }
+
+live starting_bird = @linked_bird
+  else saved.journal.last_opened
+  else Bird { species: :bee, number: 1 }
 
 // This lasts until the player's first move.
 pub var has_bad_link =
   @linked_bird is none and ["bird", "no"].any(name => router.query(name) is not none)
 
-// When the page opened, for as long as the player hasn't done anything that's saved.
-var untouched_since: Moment? = none
-
-// A move may be what finds that work was lost, and mustn't end a notice that hasn't been shown.
-var is_loss_shown = false
-
 pub var bird = @starting_bird
-pub var is_welcoming = @journal.is_empty()
+pub var is_welcoming = saved.journal.is_empty()
 pub var pose: Pose = facing_forward
 pub var selected: Feather = 0
 
@@ -86,7 +60,7 @@ pub live noting: Feather? = if @is_noting { @selected } else { none }
 
 live puzzle_as_set = set_puzzle(@bird)
 pub live puzzle = if zero_switch.is_on { @puzzle_as_set.hiding_zeros() } else { @puzzle_as_set }
-live entry = @journal.entry_for(@bird)
+live entry = saved.journal.entry_for(@bird)
 live layout = Layout.of(@puzzle.clues.patch)
 
 pub live sheet = @entry.sheet
@@ -124,20 +98,20 @@ live focus = Focus { selected: @selected, picked_row: @picked_row, noting: @noti
 
 task arrive {
   resume()
-  @untouched_since = Clock.now()
+  saved.expect_recovery()
+}
+
+task recover {
+  run while saved.has_recovered
+
+  resume()
 }
 
 // A returning player's bird goes into the address at once.
 fn resume() {
-  if @journal.is_empty() { return }
+  if saved.journal.is_empty() { return }
   @is_welcoming = false
   open(@starting_bird)
-}
-
-task show_loss {
-  restart on @journal.has_lost_work
-
-  @is_loss_shown = @journal.has_lost_work
 }
 
 // A bird on show looks from flower to flower until the player turns it.
@@ -193,60 +167,20 @@ fn bird_in_address() -> Bird? {
 
 // The address names the bird, so that it can be sent to a friend.
 pub fn open(next: Bird) {
-  catch_up()
   if next != @bird {
     (@bird, @pose, @is_noting) = (next, facing_forward, false)
     select(0)
     @history = History()
   }
 
-  now = Clock.now()
-  @saved.change(it => it.open(next, now))
+  saved.record_opening(next)
   router.replace("?bird={next.species.name}&no={next.number}")
-}
-
-fn hear_outside_change() {
-  // What a crash took comes back just after the page opens. Its bird was opened before this visit,
-  // unlike one that another tab has just opened.
-  if @untouched_since is some(arrival) and @journal.opened_at < arrival { resume() }
-}
-
-// This comes before each change, which would otherwise erase what the tab missed while it was
-// frozen, what an earlier version saved, or the fact that work was lost.
-fn catch_up() {
-  @untouched_since = none
-  zero_switch.read_again()
-  @saved.read_again()
-  if @saved.found is none or @saved.is_unreadable { @saved.set(@journal) }
-  @earlier_text = none
-}
-
-fn save(changed: Entry) {
-  now = Clock.now()
-  @saved.change(it => {
-    it.put(changed)
-    it.open(changed.bird, now)
-  })
-}
-
-fn save_sheet(changed: Sheet) {
-  (@is_led, @has_bad_link) = (false, false)
-  finishes = review.is_finished(@puzzle, changed)
-  save(Entry {
-    ..@entry,
-    sheet: changed,
-    was_finished: @entry.was_finished or finishes,
-    is_replay: @entry.was_finished and not finishes,
-  })
-
-  if @is_loss_shown { @saved.change(it => it.has_lost_work = false) }
 }
 
 pub fn turn_to(next: Pose) {
   (@pose, @is_led) = (next, true)
   if @is_welcoming or @entry.seen_poses.has(next) { return }
-  catch_up()
-  save(Entry { ..@entry, seen_poses: @entry.seen_poses + [next] })
+  saved.revise(@bird, newest => Entry { ..newest, seen_poses: newest.seen_poses + [next] })
 }
 
 pub fn select(feather: Feather) { (@selected, @picked_row, @offer) = (feather, none, none) }
@@ -264,20 +198,31 @@ pub fn drop_row() { @picked_row = none }
 
 pub fn toggle_noting() { @is_noting = not @is_noting }
 
+// Every change to the sheet is saved by this. `change` is given the newest sheet, which another tab
+// may have changed unseen, and returns none to leave it alone.
+fn revise_sheet(change: fn(Sheet) -> Sheet?) {
+  saved.revise(@bird, newest => {
+    changed = try change(newest.sheet)
+    (@is_led, @has_bad_link) = (false, false)
+    newest.with_sheet(changed, review.is_finished(@puzzle, changed))
+  })
+}
+
 // Makes a move as one step for Undo. If it would alter a mark that the player hasn't seen, it's
 // dropped, and they see that mark instead.
 fn make(move: Move) {
   shown = copy @sheet
-  catch_up()
-  if not is_allowed(move) { return }
-  changed = move.made_on(@sheet)
-  alters_unseen = any feather, mark in @sheet.marks {
-    mark != shown.marks[feather] and mark != changed.marks[feather]
-  }
+  revise_sheet(newest => {
+    if not is_allowed(move) { return none }
+    changed = move.made_on(newest)
+    alters_unseen = any feather, mark in newest.marks {
+      mark != shown.marks[feather] and mark != changed.marks[feather]
+    }
 
-  if alters_unseen or changed == @sheet { return }
-  @history.record(@sheet, changed)
-  save_sheet(changed)
+    if alters_unseen or changed == newest { return none }
+    @history.record(newest, changed)
+    changed
+  })
 }
 
 fn is_allowed(move: Move) -> Bool {
@@ -303,11 +248,12 @@ pub fn start_over(shown: Sheet) { make(:start_over(shown)) }
 
 // Undo or Redo. This selects the feather that changes, so that the player sees what was undone.
 pub fn retrace(way: Way) {
-  catch_up()
-  version = @history.go(way, @sheet) else return
-  @selected = version.first_difference(@sheet) else @selected
-  if not @in_hand.has(@selected) { drop_row() }
-  save_sheet(version)
+  revise_sheet(newest => {
+    version = try @history.go(way, newest)
+    @selected = version.first_difference(newest) else @selected
+    if not @in_hand.has(@selected) { drop_row() }
+    version
+  })
 }
 
 // The head turns through the poses that the hint speaks of, so that their counts are in the

@@ -14,6 +14,15 @@ pub data Entry is Json {
   is_replay: Bool = false,
 } where sheet.marks.size == feather_count(bird.species)
 
+pub fn Entry.with_sheet(self, sheet: Sheet, is_finished: Bool) -> Entry {
+  Entry {
+    ..self,
+    sheet,
+    was_finished: @was_finished or is_finished,
+    is_replay: @was_finished and not is_finished,
+  }
+}
+
 // `opened_at` is when `last_opened` last changed. `has_lost_work` is true from when some saved work
 // couldn't be read until the player's next move.
 pub data Journal is Json {

@@ -3,6 +3,7 @@ import icons { Icon }
 import widgets/dialog
 import ./game
 import ./rules/species { Bird, Species, feather_count }
+import ./saved
 import ./scene/plumage { swatch_of }
 import ./scrolling { scroll_to_top }
 import ./starting_over
@@ -55,12 +56,12 @@ pub view Picker() {
 // Choosing the species that's being worked on doesn't leave that bird for another.
 fn bird_offered(species: Species) -> Bird {
   is_under_way = species == game.bird.species and not game.is_finished
-  if is_under_way { game.bird } else { game.journal.first_unfinished(species) }
+  if is_under_way { game.bird } else { saved.journal.first_unfinished(species) }
 }
 
 view Choice(species: Species, on.pick: Bird) {
   live bird = bird_offered(species)
-  live finished = game.journal.finished_count(species)
+  live finished = saved.journal.finished_count(species)
 
   <button
     class="plain choice"
@@ -96,7 +97,7 @@ view ZeroSwitch() {
 // The unfinished work that no species' button leads to, such as that on a friend's bird.
 view UnderWay(on.pick: Bird) {
   live offered = Species.all.map(bird_offered)
-  live others = game.journal.under_way().filter(entry => not @offered.has(entry.bird))
+  live others = saved.journal.under_way().filter(entry => not @offered.has(entry.bird))
 
   if @others.is_empty() { return }
   <h3>"Also under way"</h3>

@@ -5,6 +5,7 @@ import widgets/toasts
 import ./game
 import ./help { Lineup, Rules }
 import ./rules/species { Species }
+import ./saved
 
 table lore_of(species: Species) -> Str {
   :bee    => "The world’s smallest bird lives only in Cuba, and weighs about two grams."
@@ -34,11 +35,11 @@ pub view Finished() {
     <p class="lead">{lore_of(@species)}</p>
     <Lineup pose={game.pose} species={@species}/>
     if Species.all.get(Int(@species) + 1) is some(harder) {
-      <button class="primary large" on.click={game.open(game.journal.first_unfinished(harder))}>
+      <button class="primary large" on.click={game.open(saved.journal.first_unfinished(harder))}>
         "Try the {harder.title}"
       </button>
     }
-    <button class="large" on.click={game.open(game.journal.first_unfinished(@species))}>
+    <button class="large" on.click={game.open(saved.journal.first_unfinished(@species))}>
       "Another like this one"
     </button>
     <button class="ghost" on.click={copy_link()}>

@@ -1,7 +1,10 @@
-// A puzzle in which the player sets the tilt of every feather on a hummingbird's throat.
+// A puzzle in which the player sets the tilt of every feather on a hummingbird's throat. `arrival`
+// is imported just for its tasks.
 import site
 import widgets/dialog
 import widgets/toasts
+import ./address
+import ./arrival
 import ./controls { HintCard, Progress, TiltPad }
 import ./game
 import ./help { Help }
@@ -36,7 +39,7 @@ view Page() {
     <dialog.ConfirmDialog/>
     <toasts.ToastList/>
     if saved.journal.has_lost_work { <Notice text="Some of your saved work couldn’t be read."/> }
-    if game.has_bad_link { <Notice text="That link doesn’t name a bird."/> }
+    if address.has_bad_link { <Notice text="That link doesn’t name a bird."/> }
   </main>
 }
 
@@ -49,8 +52,8 @@ view Notice(text: Str) {
 }
 
 view Playing() {
-  // A hint begins and ends with the throat in view. One that's too long for its place pushes
-  // just the title and the flowers off the screen.
+  // A hint begins and ends with the throat in view. One that's too long for its place pushes just
+  // the title and the flowers off the screen.
   task show_throat {
     restart on game.hint
 

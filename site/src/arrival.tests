@@ -1,4 +1,4 @@
-// Which bird a visit begins with, when saved work turns up just after the page opens.
+// Saved work that turns up just after the page opens.
 import test_tabs { wait }
 import ./support/player { bird_name }
 import ./support/saves { earlier_save, store_text, visit_with }

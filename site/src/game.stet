@@ -1,5 +1,5 @@
 // The state of play, and everything that the player can do to it.
-import router
+import ./address
 import ./history { History, Way }
 import ./journal { Entry }
 import ./rules/hint { Hint, hint_for }
@@ -9,39 +9,14 @@ import ./rules/patch { Feather }
 import ./rules/review { Tally, Warnings }
 import ./rules/setter { set_puzzle }
 import ./rules/sheet { Sheet }
-import ./rules/species { Bird, BirdNumber, Species }
+import ./rules/species { Bird }
 import ./rules/tilt { Pose, Tilt, all_poses, facing_forward, turned }
 import ./saved
 import ./scene/layout { Layout }
 import ./scene/scene { Focus, Overlay, Scene }
 import ./zero_switch
 
-var history = History()
-
-// A hint, and what it was worked out from.
-data Offer { hint: Hint, sheet: Sheet, switch_turns: Int }
-
-var offer: Offer? = none
-
-// The hint that's showing. It goes when the sheet or the counts change, in this tab or another, and
-// when a feather or a row is picked.
-pub live hint = if @offer is some(offer) and is_current(offer) { some(offer.hint) } else { none }
-
-fn is_current(offer: Offer) -> Bool {
-  offer.sheet == @sheet and offer.switch_turns == zero_switch.turns
-}
-
-var linked_bird = bird_in_address()
-
-live starting_bird = @linked_bird
-  else saved.journal.last_opened
-  else Bird { species: :bee, number: 1 }
-
-// This lasts until the player's first move.
-pub var has_bad_link =
-  @linked_bird is none and ["bird", "no"].any(name => router.query(name) is not none)
-
-pub var bird = @starting_bird
+pub var bird = address.starting_bird
 pub var is_welcoming = saved.journal.is_empty()
 pub var pose: Pose = facing_forward
 pub var selected: Feather = 0
@@ -57,6 +32,13 @@ pub var is_noting = false
 
 // The feather whose notes may be half written.
 pub live noting: Feather? = if @is_noting { @selected } else { none }
+
+var history = History()
+
+// A hint, and what it was worked out from.
+data Offer { hint: Hint, sheet: Sheet, switch_turns: Int }
+
+var offer: Offer? = none
 
 live puzzle_as_set = set_puzzle(@bird)
 pub live puzzle = if zero_switch.is_on { @puzzle_as_set.hiding_zeros() } else { @puzzle_as_set }
@@ -80,6 +62,14 @@ live in_hand: List<Feather> = if @picked_row is some(row) {
 pub live tally = Tally.of(@in_hand, @pose, @sheet)
 pub live can_mark = @tally.undecided > 0
 
+// The hint that's showing. It goes when the sheet or the counts change, in this tab or another, and
+// when a feather or a row is picked.
+pub live hint = if @offer is some(offer) and is_current(offer) { some(offer.hint) } else { none }
+
+fn is_current(offer: Offer) -> Bool {
+  offer.sheet == @sheet and offer.switch_turns == zero_switch.turns
+}
+
 pub live scene = if @is_welcoming { Scene { ..@showcase, pose: @pose } } else { @puzzle_scene }
 
 // The welcome gives away this bird's answer, so it's one that few players will reach.
@@ -95,24 +85,6 @@ live puzzle_scene = Scene {
 }
 
 live focus = Focus { selected: @selected, picked_row: @picked_row, noting: @noting, hint: @hint }
-
-task arrive {
-  resume()
-  saved.expect_recovery()
-}
-
-task recover {
-  run while saved.has_recovered
-
-  resume()
-}
-
-// A returning player's bird goes into the address at once.
-fn resume() {
-  if saved.journal.is_empty() { return }
-  @is_welcoming = false
-  open(@starting_bird)
-}
 
 // A bird on show looks from flower to flower until the player turns it.
 task look_about {
@@ -134,6 +106,7 @@ task face_forward {
   @pose = facing_forward
 }
 
+// Undo and Redo are disabled as soon as another tab changes the sheet.
 task follow_sheet {
   restart on @sheet
 
@@ -154,18 +127,7 @@ task drop_row_at_finish {
   drop_row()
 }
 
-pub fn begin() {
-  @is_welcoming = false
-  open(@bird)
-}
-
-fn bird_in_address() -> Bird? {
-  species = try Species.from_name(try router.query("bird"))
-  number = try (try router.query("no")).to_int()
-  Bird { species, number: try BirdNumber.of(number) }
-}
-
-// The address names the bird, so that it can be sent to a friend.
+// This also ends the welcome.
 pub fn open(next: Bird) {
   if next != @bird {
     (@bird, @pose, @is_noting) = (next, facing_forward, false)
@@ -173,8 +135,9 @@ pub fn open(next: Bird) {
     @history = History()
   }
 
+  @is_welcoming = false
   saved.record_opening(next)
-  router.replace("?bird={next.species.name}&no={next.number}")
+  address.show(next)
 }
 
 pub fn turn_to(next: Pose) {
@@ -203,7 +166,8 @@ pub fn toggle_noting() { @is_noting = not @is_noting }
 fn revise_sheet(change: fn(Sheet) -> Sheet?) {
   saved.revise(@bird, newest => {
     changed = try change(newest.sheet)
-    (@is_led, @has_bad_link) = (false, false)
+    @is_led = false
+    address.forget_bad_link()
     newest.with_sheet(changed, review.is_finished(@puzzle, changed))
   })
 }
@@ -225,6 +189,7 @@ fn make(move: Move) {
   })
 }
 
+// By the time of a move, another tab may have finished the throat or put the hint out of date.
 fn is_allowed(move: Move) -> Bool {
   match move {
     :start_over(_) => true

@@ -22,7 +22,7 @@ pub view Welcome() {
       "turns its head, and work out the tilt of every feather."
     </p>
     <Lineup pose={game.pose} species={game.scene.species}/>
-    <button class="primary large" on.click={game.begin()}>"Set your first throat"</button>
+    <button class="primary large" on.click={game.open(game.bird)}>"Set your first throat"</button>
     <Rules/>
   </section>
 }

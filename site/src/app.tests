@@ -1,9 +1,24 @@
 // Finishing a throat, the warnings on the way, and play at random.
 import test_tabs
-import ./support/player { first_answer, is_finished, set_feather, status }
+import ./support/player {
+  counts, first_answer, is_finished, press_all, set_feather, shows_pose, spoken, status,
+}
 import ./support/visits { open_game }
 
 with test_tabs
+
+test "README.md's example runs as it's shown" {
+  tab = open_game("/?bird=bee&no=1")
+  expect shows_pose(tab, 3) and counts(tab) == "??2?? ??1?? ??3??"
+  tab.press("f")
+  expect spoken(tab) == "Line 1, feather 1: noted as 2, 3 or 4, flashing"
+  tab.press("q")
+  expect counts(tab) == "?·2?? ?01?? ?23??"
+  tab.press("b")
+  expect spoken(tab) == "Line 1, feather 1: tilt 4, black"
+  press_all(tab, "right 2 down 1 left 3 left 5 down 4 right 2")
+  expect is_finished(tab)
+}
 
 test "setting every feather rightly finishes the throat" {
   tab = open_game()

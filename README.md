@@ -203,9 +203,9 @@ The bird itself was checked by eye, and so were the swatches, whose hues are als
 
 ## Limits
 
-- It's written in Stet, whose pages are experimental. It has been tried only in Chromium, with touch emulated and graphics
-  drawn in software. No real phone, graphics card, screen reader or power cut has been tried. The tests' reading
-  of digits has been tried with DejaVu Sans and Liberation Sans as the system's font.
+- It's written in Stet, whose pages are experimental. It has been tried only in Chromium, with touch emulated
+  and graphics drawn in software. No real phone, graphics card, screen reader or power cut has been tried. The
+  tests' reading of digits has been tried with DejaVu Sans and Liberation Sans as the system's font.
 - A phone on its side has a desk's layout. At 568 by 320, a picked row pushes "Tilt 5" and "Hint" off the edge.
   At 320 by 180 the controls are hard to reach. At 800 by 500 the caption covers flower 1.
 - On a page that's pinched larger, choosing a bird keeps the zoom.
